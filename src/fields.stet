@@ -1,0 +1,23 @@
+// Reads a request's body. The library's own decoding can't be used, since the spec puts a missing
+// field ahead of a malformed one, and both after its checks of the roof and the caller.
+import json
+import ./refusal { Refusal }
+
+// A JSON object that has all of its route's fields.
+pub type Fields { doc: json.Doc }
+
+// RFC 8259 lets an object repeat a name, and an ignored field may be nested to any depth.
+const any_object = json.Options {
+  from_request: true,
+  allow_duplicates: true,
+  keep_deeper_raw: true,
+}
+
+pub fn Fields.new(body: [u8], names: [Str]) -> Fields {
+  doc = json.parse_with(body, any_object) catch _ { fail Refusal.malformed }
+  if doc.root().as_object() is none { fail Refusal.malformed }
+  if names.any(name => doc.root().get(name) is none) { fail Refusal.missing }
+  Fields { doc }
+}
+
+pub fn Fields.bool(self, name: Str) -> Bool { @doc.at(name).as_bool() else fail Refusal.malformed }

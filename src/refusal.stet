@@ -1,0 +1,39 @@
+// The spec's failures, and how they reach the caller.
+import error
+import json
+import server/http { Request, Response }
+
+// Each case's name is the word in the reply. When several apply, the earliest here wins.
+pub table Refusal | status: u16 {
+  unauthorized    | 401
+  too_large       | 413
+  not_found       | 404
+  forbidden       | 403
+  missing         | 400
+  malformed       | 400
+  limit           | 409
+}
+
+pub fn Refusal.to_error(self) -> error.Error { error.new(@status, code: "{self}") }
+
+// Makes the reply for every failure, including the library's own.
+pub fn respond(_request: Request, failure: error.Error) -> Response {
+  if in_spec_terms(failure) is some(refusal) { return error_reply(refusal.status, refusal.name) }
+  error_reply(failure.status, failure.client_code())
+}
+
+// Returns none for the program's own failures, which already have their word, and for those that
+// the spec has no word for, such as a full disk.
+fn in_spec_terms(failure: error.Error) -> Refusal? {
+  match try http.refusal_of(failure) {
+    :not_signed_in => :unauthorized
+    :too_large => :too_large
+    :no_route | :wrong_method | :bad_path | :bad_param => :not_found
+    :malformed if failure.status == 400 => :malformed
+    else => none
+  }
+}
+
+fn error_reply(status: u16, word: Str) -> Response {
+  http.json(status, json.object().put("error", word).finish())
+}

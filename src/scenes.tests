@@ -1,0 +1,28 @@
+// Helpers for the tests that run the real server on a simulated network, disk and clock.
+import json
+import server/scenarios { Reply, TestClient, as_user }
+import ./main
+
+pub fn with_server(scene: fn()) {
+  tokens = ["desk", "ann", "bob", "cat", "a/b é"].map(name => "{name}:{token_of(name)}")
+  scenarios.run(main.main, settings: ["TOKENS={tokens.join(",")}"], scene)
+}
+
+fn token_of(name: Str) -> Text { "token-of-{name.percent_encode()}-for-tests" }
+
+pub fn client(name: Str) -> TestClient {
+  as_user(name).with_header("authorization", "Bearer {token_of(name)}")
+}
+
+// Returns a failure as its status and word, as in "404 not_found", and a success as its status.
+pub fn outcome(reply: Reply) -> Text {
+  if reply.status() < 400 { return "{reply.status()}" }
+  word = reply.text_at("error")
+  expect reply.body == json.object().put("error", word).finish()
+  "{reply.status()} {word}"
+}
+
+pub fn certify(name: Str, certified: Bool) -> Reply {
+  body = json.object().put("certified", certified).finish()
+  client("desk").put("/installers/{name.percent_encode()}", body)
+}
