@@ -1,7 +1,9 @@
 // Reads a request's body. The library's own decoding can't be used, since the spec puts a missing
 // field ahead of a malformed one, and both after its checks of the roof and the caller.
 import json
+import time { Date }
 import ./refusal { Refusal }
+import ./roof { Cents, Serial }
 
 // A JSON object that has all of its route's fields.
 pub type Fields { doc: json.Doc }
@@ -21,3 +23,14 @@ pub fn Fields.new(body: [u8], names: [Str]) -> Fields {
 }
 
 pub fn Fields.bool(self, name: Str) -> Bool { @doc.at(name).as_bool() else fail Refusal.malformed }
+pub fn Fields.text(self, name: Str) -> Str { @doc.at(name).as_text() else fail Refusal.malformed }
+pub fn Fields.date(self, name: Str) -> Date { Date.parse(@text(name)) else fail Refusal.malformed }
+
+pub fn Fields.serial(self, name: Str) -> Serial {
+  Serial.of(@text(name)) else fail Refusal.malformed
+}
+
+pub fn Fields.cents(self, name: Str) -> Cents {
+  amount = @doc.at(name).as_int() else fail Refusal.malformed
+  Cents.of(amount) else fail Refusal.malformed
+}

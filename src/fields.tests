@@ -24,3 +24,40 @@ test "unknown fields are ignored, as long as they're JSON" {
 }
 
 test "a repeated field has its last value" { expect not flag(`{"flag":true,"flag":false}`) }
+
+fn holding(value: Str) -> Fields { Fields("\{\"it\":{value}}", ["it"]) }
+fn money(value: Str) -> Cents { holding(value).cents("it") }
+
+test "money is a whole number from 1 to 1,000,000,000, with no fraction or exponent" {
+  expect money("1") == 1 and money("1000000000") == 1_000_000_000
+  value = each("0", "-1", "1000000001", "18446744073709551617", "1.0", "1e2", "01", `"1"`, "null")
+  expect money(value) fails :malformed
+}
+
+test "a date is a real one, written as YYYY-MM-DD" {
+  for real in ["2020-02-29", "2000-02-29", "0000-02-29", "9999-12-31"] {
+    expect "{holding(json.quote(real)).date("it")}" == real
+  }
+
+  for unreal in ["2021-02-29", "1900-02-29", "2020-04-31", "2020-13-01", "2020-01-00"] {
+    expect holding(json.quote(unreal)).date("it") fails :malformed
+  }
+
+  for misspelled in ["", "2020-1-01", "+020-01-01", "2020/01/01", "2020-01-01T00:00:00Z"] {
+    expect holding(json.quote(misspelled)).date("it") fails :malformed
+  }
+
+  expect holding("20200101").date("it") fails :malformed
+}
+
+test "a serial is 1 to 40 ASCII letters, digits or hyphens" {
+  for serial in ["-", "Az-09", "x".repeat(40)] {
+    expect holding(json.quote(serial)).serial("it") == serial
+  }
+
+  for serial in ["", "x".repeat(41), "R_1", "R 1", "R/1", "é", "R\n"] {
+    expect holding(json.quote(serial)).serial("it") fails :malformed
+  }
+
+  expect holding("1").serial("it") fails :malformed
+}

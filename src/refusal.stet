@@ -11,6 +11,7 @@ pub table Refusal | status: u16 {
   forbidden       | 403
   missing         | 400
   malformed       | 400
+  duplicate       | 409
   limit           | 409
 }
 

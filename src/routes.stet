@@ -1,18 +1,21 @@
 // The routes. Each handler makes its checks in the order of the spec's failures, and one that
 // writes makes them inside its change, so that no other caller can come between.
-import json { Json }
 import server/http { Body, Request, Response, SignedIn }
 import server/rules
 import server/verbs { Verbs }
 import ./fields { Fields }
 import ./people { is_desk }
 import ./refusal { Refusal }
+import ./replies { InstallerReply, RoofReply }
+import ./roof { Roof, Terms }
 import ./state { State, database }
 
 type Caller = SignedIn<Text>
 
 pub fn add_routes(edit router: http.Router<Text>) {
   router.write("PUT /installers/:name*", set_certified)
+  router.write("POST /roofs", register_roof)
+  router.read("GET /roofs/:serial", show_roof)
 }
 
 // Makes one change, which is given the caller's name. A refusal undoes it.
@@ -27,14 +30,39 @@ inline fn change(
   })
 }
 
-data Installer is Json { name: Text, certified: Bool }
-
 fn set_certified(caller: Caller, request: Request, name: http.WithSlashes, body: Body) -> Response {
   change(request, caller, (state, user) => {
     if not is_desk(user) { fail Refusal.forbidden }
     certified = Fields(body.bytes, ["certified"]).bool("certified")
     installer = people.known(name.text)
     if certified { state.certify(installer) } else { state.decertify(installer) }
-    http.json_of(200, Installer { name: installer, certified })
+    http.json_of(200, InstallerReply { name: installer, certified })
   })
+}
+
+fn register_roof(caller: Caller, request: Request, body: Body) -> Response {
+  change(request, caller, (state, user) => {
+    if not state.is_certified(user) { fail Refusal.forbidden }
+    sent = Fields(body.bytes, ["serial", "owner", "price", "installed"])
+    serial = sent.serial("serial")
+    terms = Terms { installer: user, price: sent.cents("price"), installed: sent.date("installed") }
+    roof = Roof(terms, people.known(sent.text("owner")))
+    state.register(serial, roof)
+    http.json_of(201, RoofReply(serial, roof))
+  })
+}
+
+fn show_roof(caller: Caller, request: Request, serial: Str) -> RoofReply {
+  // A roof is shown to nobody but the desk, its installer and its owner.
+  claim if succeeds {
+    caller.id == "desk" or caller.id == result.installer or caller.id == result.owner
+  }
+
+  roof = database.read(request, state => state.roof(serial)) catch Refusal(refusal) {
+    fail refusal.to_error()
+  }
+
+  may_see = is_desk(caller.id) or caller.id == roof.terms.installer or caller.id == roof.owner
+  if not may_see { fail Refusal.forbidden.to_error() }
+  RoofReply(serial, roof)
 }

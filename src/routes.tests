@@ -1,6 +1,6 @@
 // Each route's replies, and the order of its refusals.
 import server/scenarios
-import ./scenes { certify, client, outcome, with_server }
+import ./scenes { add_roof, certify, client, outcome, roof_body, with_server }
 
 with scenarios
 
@@ -20,5 +20,47 @@ test "certifying is refused as forbidden, then missing, then malformed" {
     expect outcome(client("desk").put("/installers/ann", `{"certified":1}`)) == "400 malformed"
     expect outcome(certify("eve", true)) == "400 malformed"
     expect outcome(certify("Ann", false)) == "400 malformed"
+  })
+}
+
+test "a registered roof is shown to the desk, its installer and its owner alone" {
+  with_server(() => {
+    _ = certify("ann", true)
+    added = client("ann").post("/roofs", roof_body("R-1"))
+    expect added.status() == 201
+    expect added.body
+      == `{"serial":"R-1","installer":"ann","owner":"bob","price":1000,`
+        + `"installed":"2020-02-29"}`
+
+    for name in ["desk", "ann", "bob"] { expect client(name).get("/roofs/R-1").body == added.body }
+    _ = certify("cat", true)
+    expect outcome(client("cat").get("/roofs/R-1")) == "403 forbidden"
+    for serial in ["r-1", "R-2", "R_1", "%ff", "x".repeat(41)] {
+      expect outcome(client("cat").get("/roofs/{serial}")) == "404 not_found"
+    }
+  })
+}
+
+test "registering is refused as forbidden, then missing, then malformed, then duplicate" {
+  with_server(() => {
+    add_roof("R-1")
+    ann = client("ann")
+    expect outcome(client("desk").post("/roofs", `{}`)) == "403 forbidden"
+    expect outcome(ann.post("/roofs", `{"serial":1,"owner":1,"price":0}`)) == "400 missing"
+    expect outcome(ann.post("/roofs", roof_body("R-1", owner: "eve"))) == "400 malformed"
+    expect outcome(ann.post("/roofs", roof_body("R-1", price: 0))) == "400 malformed"
+    expect outcome(ann.post("/roofs", roof_body("R 1"))) == "400 malformed"
+    expect outcome(ann.post("/roofs", roof_body("R-1", owner: "cat"))) == "409 duplicate"
+    expect outcome(ann.post("/roofs", roof_body("r-1", owner: "cat"))) == "201"
+    expect ann.get("/roofs/R-1").text_at("owner") == "bob"
+  })
+}
+
+test "removing certification only stops new registrations" {
+  with_server(() => {
+    add_roof("R-1")
+    _ = certify("ann", false)
+    expect outcome(client("ann").post("/roofs", roof_body("R-2"))) == "403 forbidden"
+    expect outcome(client("ann").get("/roofs/R-1")) == "200"
   })
 }

@@ -26,3 +26,18 @@ pub fn certify(name: Str, certified: Bool) -> Reply {
   body = json.object().put("certified", certified).finish()
   client("desk").put("/installers/{name.percent_encode()}", body)
 }
+
+pub fn roof_body(serial: Str, owner: Str = "bob", price: Int = 1_000) -> Text {
+  json.object()
+    .put("serial", serial)
+    .put("owner", owner)
+    .put("price", price)
+    .put("installed", "2020-02-29")
+    .finish()
+}
+
+// Has Ann register a roof for Bob, which was installed on 2020-02-29 for 1,000 cents.
+pub fn add_roof(serial: Str) {
+  expect certify("ann", true).status() == 200
+  expect client("ann").post("/roofs", roof_body(serial)).status() == 201
+}

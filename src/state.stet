@@ -2,19 +2,35 @@
 import server/saved_state { Tx }
 import server/store
 import ./refusal { Refusal }
+import ./roof { Roof, Serial }
 
 const max_installers = 1_000
+const max_roofs = 100_000
+const max_registered_by_one = 10_000
+const max_owned_by_one = 10_000
 
 pub data Certificate {}
 
 pub type State {
   // By name. Only those who are certified now have a row.
   installers: store.Table<Text, Certificate> = store.Table(),
+  roofs: store.Table<Text, Roof, store.InMemory, RoofIndexes> = store.Table(),  // by serial
 }
 
 pub State is store.Tables
 
 pub const database = saved_state.Database<State>.new()
+
+pub data RoofIndexes { installer: store.Index<Text>, owner: store.Index<Text> }
+
+RoofIndexes is store.Indexes<Text, Roof> {
+  fn add_keys(edit self, _serial: Text, roof: Roof) {
+    @installer.add(roof.terms.installer)
+    @owner.add(roof.owner)
+  }
+}
+
+// ## Installers
 
 pub fn State.is_certified(self, name: Str) -> Bool { @installers.has(name) }
 
@@ -26,11 +42,29 @@ pub fn State.certify(edit self, name: Str) {
 
 pub fn State.decertify(edit self, name: Str) { @installers.remove(name) }
 
+// ## Roofs
+
+pub fn State.roof(self, serial: Str) -> Roof { @roofs.get(serial) else fail Refusal.not_found }
+
+pub fn State.register(edit self, serial: Serial, roof: Roof) {
+  if @roofs.has(serial) { fail Refusal.duplicate }
+  registered = @roofs.count_by(it => it.installer, roof.terms.installer)
+  if @roofs.size() >= max_roofs or registered >= max_registered_by_one { fail Refusal.limit }
+  @check_room_to_own(roof.owner)
+  @roofs.insert(serial, roof)
+}
+
+fn State.check_room_to_own(self, name: Str) {
+  if @roofs.count_by(it => it.owner, name) >= max_owned_by_one { fail Refusal.limit }
+}
+
+// ## The rules
+
 pub State is saved_state.Stored {
   // The routes refuse a bad call themselves. These rules are proved for all of them, so that one
   // which forgets a check can't be released.
   fn rules(before: State, after: State, edit tx: Tx) {
-    State { installers } = after
+    State { installers, roofs } = after
 
     // Spelled out, so that a slip in the routes' `is_desk` can't get past the proof.
     by_desk = tx.user_id == "desk"
@@ -38,5 +72,21 @@ pub State is saved_state.Stored {
     desk_certifies = installers.all_changes(before.installers, (_, _, _) => by_desk)
     kept_desk_certifies = tx.keeps_rule("only the desk changes who is certified", desk_certifies)
     proved require kept_desk_certifies
+
+    certified_register = roofs.all_changes(before.roofs, (_, old_roof, new_roof) => {
+      old_roof is not none
+        or (new_roof?.terms.installer == tx.user_id and before.installers.has(tx.user_id))
+    })
+
+    kept_certified_register =
+      tx.keeps_rule("only a certified installer registers a roof", certified_register)
+    proved require kept_certified_register
+
+    terms_stay = roofs.all_changes(before.roofs, (_, old_roof, new_roof) => {
+      old_roof is none or new_roof?.terms == old_roof?.terms
+    })
+
+    kept_terms_stay = tx.keeps_rule("a roof is never removed, and keeps its terms", terms_stay)
+    proved require kept_terms_stay
   }
 }

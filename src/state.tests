@@ -1,3 +1,14 @@
+import time { Date }
+import ./roof { Terms }
+
+const new_year = Date { year: 2020, month: 1, day: 1 }
+
+fn roof_of(installer: Str, owner: Str) -> Roof {
+  Roof(Terms { installer, price: 1_000, installed: new_year }, owner)
+}
+
+// ## The caps
+
 test "at most 1,000 installers are certified at once" {
   var state = State {}
   for i in 0..1_000 { state.certify("installer-{i}") }
@@ -7,6 +18,31 @@ test "at most 1,000 installers are certified at once" {
   state.decertify("installer-1")
   state.certify("late")
   expect state.is_certified("late") and not state.is_certified("installer-1")
+}
+
+test "one caller registers at most 10,000 roofs" {
+  var state = State {}
+  for i in 0..10_000 { state.register("R-{i}", roof_of("ann", "owner-{i}")) }
+  expect state.register("late", roof_of("ann", "bob")) fails :limit
+  expect state.register("R-0", roof_of("ann", "bob")) fails :duplicate
+  state.register("late", roof_of("cat", "ann"))
+}
+
+test "one caller owns at most 10,000 roofs" {
+  var state = State {}
+  for i in 0..10_000 { state.register("R-{i}", roof_of("installer-{i}", "bob")) }
+  expect state.register("late", roof_of("ann", "bob")) fails :limit
+  state.register("late", roof_of("bob", "cat"))
+}
+
+test "there are at most 100,000 roofs" {
+  set_time_limit(120s)
+  var state = State {}
+  for i in 0..100_000 {
+    state.register("R-{i}", roof_of("installer-{i % 20}", "owner-{i % 20}"))
+  }
+
+  expect state.register("late", roof_of("ann", "bob")) fails :limit
 }
 
 // ## The rules
@@ -25,4 +61,25 @@ test "only the desk changes who is certified" {
   caller = each("desk", "ann", "")
   expect allows(before, caller, state => state.certify("bob")) == (caller == "desk")
   expect allows(before, caller, state => state.decertify("ann")) == (caller == "desk")
+}
+
+// Ann is certified, and has registered Bob's roof, R-1.
+fn with_one_roof() -> State {
+  var state = State {}
+  state.certify("ann")
+  state.register("R-1", roof_of("ann", "bob"))
+  state
+}
+
+test "only a certified installer registers a roof, and in their own name" {
+  (caller, installer) = (each("ann", "bob", "desk"), each("ann", "bob", "desk"))
+  expect allows(with_one_roof(), caller, state => state.register("R-2", roof_of(installer, "bob")))
+    == (caller == "ann" and installer == "ann")
+}
+
+test "a roof is never removed, and keeps its terms" {
+  caller = each("ann", "bob", "desk")
+  dearer = Roof(Terms { installer: "ann", price: 1_001, installed: new_year }, "bob")
+  expect not allows(with_one_roof(), caller, state => state.roofs.put("R-1", dearer))
+  expect not allows(with_one_roof(), caller, state => state.roofs.remove("R-1"))
 }
