@@ -12,6 +12,7 @@ pub table Refusal | status: u16 {
   missing         | 400
   malformed       | 400
   duplicate       | 409
+  void            | 409
   limit           | 409
 }
 

@@ -11,6 +11,8 @@ pub data RoofReply is Json {
   owner: Text,
   price: Int,
   installed: Date,
+  transfers: Int,
+  void: Bool,
 }
 
 pub fn RoofReply.new(serial: Str, roof: Roof) -> RoofReply {
@@ -20,5 +22,7 @@ pub fn RoofReply.new(serial: Str, roof: Roof) -> RoofReply {
     owner: roof.owner,
     price: roof.terms.price,
     installed: roof.terms.installed,
+    transfers: roof.transfers,
+    void: roof.is_void(),
   }
 }

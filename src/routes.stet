@@ -16,6 +16,7 @@ pub fn add_routes(edit router: http.Router<Text>) {
   router.write("PUT /installers/:name*", set_certified)
   router.write("POST /roofs", register_roof)
   router.read("GET /roofs/:serial", show_roof)
+  router.write("POST /roofs/:serial/transfers", transfer_roof)
 }
 
 // Makes one change, which is given the caller's name. A refusal undoes it.
@@ -65,4 +66,12 @@ fn show_roof(caller: Caller, request: Request, serial: Str) -> RoofReply {
   may_see = is_desk(caller.id) or caller.id == roof.terms.installer or caller.id == roof.owner
   if not may_see { fail Refusal.forbidden.to_error() }
   RoofReply(serial, roof)
+}
+
+fn transfer_roof(caller: Caller, request: Request, serial: Str, body: Body) -> Response {
+  change(request, caller, (state, user) => {
+    if user != state.roof(serial).owner { fail Refusal.forbidden }
+    to = people.known(Fields(body.bytes, ["to"]).text("to"))
+    http.json_of(200, RoofReply(serial, state.transfer(serial, to)))
+  })
 }

@@ -1,6 +1,6 @@
 // Each route's replies, and the order of its refusals.
 import server/scenarios
-import ./scenes { add_roof, certify, client, outcome, roof_body, with_server }
+import ./scenes { add_roof, certify, client, outcome, roof_body, transfer, with_server }
 
 with scenarios
 
@@ -30,7 +30,7 @@ test "a registered roof is shown to the desk, its installer and its owner alone"
     expect added.status() == 201
     expect added.body
       == `{"serial":"R-1","installer":"ann","owner":"bob","price":1000,`
-        + `"installed":"2020-02-29"}`
+        + `"installed":"2020-02-29","transfers":0,"void":false}`
 
     for name in ["desk", "ann", "bob"] { expect client(name).get("/roofs/R-1").body == added.body }
     _ = certify("cat", true)
@@ -62,5 +62,36 @@ test "removing certification only stops new registrations" {
     _ = certify("ann", false)
     expect outcome(client("ann").post("/roofs", roof_body("R-2"))) == "403 forbidden"
     expect outcome(client("ann").get("/roofs/R-1")) == "200"
+  })
+}
+
+test "a warranty survives one transfer, and the second makes it void" {
+  with_server(() => {
+    add_roof("R-1")
+    first = transfer("bob", "R-1", "cat")
+    expect first.status() == 200 and first.text_at("owner") == "cat"
+    expect first.int_at("transfers") == 1 and first.json_at("void") == "false"
+    expect outcome(client("bob").get("/roofs/R-1")) == "403 forbidden"
+
+    second = transfer("cat", "R-1", "bob")
+    expect second.int_at("transfers") == 2 and second.json_at("void") == "true"
+    expect outcome(transfer("bob", "R-1", "cat")) == "409 void"
+    expect client("bob").get("/roofs/R-1").body == second.body
+  })
+}
+
+test "a transfer is refused as not found, forbidden, missing and malformed, all ahead of void" {
+  with_server(() => {
+    add_roof("R-1")
+    _ = transfer("bob", "R-1", "cat")
+    _ = transfer("cat", "R-1", "bob")
+    expect outcome(client("cat").post("/roofs/R-2/transfers", `{}`)) == "404 not_found"
+    for name in ["desk", "ann", "cat"] {
+      expect outcome(client(name).post("/roofs/R-1/transfers", `{}`)) == "403 forbidden"
+    }
+
+    expect outcome(client("bob").post("/roofs/R-1/transfers", `{}`)) == "400 missing"
+    expect outcome(transfer("bob", "R-1", "eve")) == "400 malformed"
+    expect outcome(transfer("bob", "R-1", "bob")) == "400 malformed"
   })
 }

@@ -41,3 +41,7 @@ pub fn add_roof(serial: Str) {
   expect certify("ann", true).status() == 200
   expect client("ann").post("/roofs", roof_body(serial)).status() == 201
 }
+
+pub fn transfer(caller: Str, serial: Str, to: Str) -> Reply {
+  client(caller).post("/roofs/{serial}/transfers", json.object().put("to", to).finish())
+}

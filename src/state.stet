@@ -54,6 +54,15 @@ pub fn State.register(edit self, serial: Serial, roof: Roof) {
   @roofs.insert(serial, roof)
 }
 
+// Returns the roof as it is afterward.
+pub fn State.transfer(edit self, serial: Str, to: Str) -> Roof {
+  var roof = @roof(serial)
+  roof.transfer(to)
+  @check_room_to_own(to)
+  @roofs.put(serial, roof)
+  roof
+}
+
 fn State.check_room_to_own(self, name: Str) {
   if @roofs.count_by(it => it.owner, name) >= max_owned_by_one { fail Refusal.limit }
 }
@@ -88,5 +97,21 @@ pub State is saved_state.Stored {
 
     kept_terms_stay = tx.keeps_rule("a roof is never removed, and keeps its terms", terms_stay)
     proved require kept_terms_stay
+
+    owner_transfers = all_edits(before, after, (was, now) => {
+      (now.owner == was.owner and now.transfers == was.transfers)
+        or (tx.user_id == was.owner and now.transfers == was.transfers + 1)
+    })
+
+    kept_owner_transfers =
+      tx.keeps_rule("only its owner transfers a roof, and each transfer counts", owner_transfers)
+    proved require kept_owner_transfers
   }
+}
+
+// Tests each roof that a change edited, as it was and as it is now.
+fn all_edits(before: State, after: State, rule: fn(Roof, Roof) -> Bool) -> Bool {
+  after.roofs.all_changes(before.roofs, (_, old_roof, new_roof) => {
+    if old_roof is some(was) and new_roof is some(now) { rule(was, now) } else { true }
+  })
 }

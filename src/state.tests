@@ -33,6 +33,15 @@ test "one caller owns at most 10,000 roofs" {
   for i in 0..10_000 { state.register("R-{i}", roof_of("installer-{i}", "bob")) }
   expect state.register("late", roof_of("ann", "bob")) fails :limit
   state.register("late", roof_of("bob", "cat"))
+  expect state.transfer("late", "bob") fails :limit
+  expect state.roof("late").owner == "cat"
+
+  _ = state.transfer("R-0", "cat")  // This makes room for one.
+  _ = state.transfer("late", "bob")
+  expect state.transfer("R-0", "bob") fails :limit
+
+  _ = state.transfer("R-0", "ann")
+  expect state.transfer("R-0", "bob") fails :void
 }
 
 test "there are at most 100,000 roofs" {
@@ -82,4 +91,11 @@ test "a roof is never removed, and keeps its terms" {
   dearer = Roof(Terms { installer: "ann", price: 1_001, installed: new_year }, "bob")
   expect not allows(with_one_roof(), caller, state => state.roofs.put("R-1", dearer))
   expect not allows(with_one_roof(), caller, state => state.roofs.remove("R-1"))
+}
+
+test "only its owner transfers a roof, and each transfer counts" {
+  caller = each("ann", "bob", "cat", "desk")
+  expect allows(with_one_roof(), caller, state => _ = state.transfer("R-1", "cat"))
+    == (caller == "bob")
+  expect not allows(with_one_roof(), caller, state => state.roofs.put("R-1", roof_of("ann", "cat")))
 }
