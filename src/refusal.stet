@@ -13,6 +13,7 @@ pub table Refusal | status: u16 {
   malformed       | 400
   duplicate       | 409
   void            | 409
+  expired         | 409
   limit           | 409
 }
 

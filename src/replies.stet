@@ -1,7 +1,7 @@
 // The bodies of the replies, as the spec lays them out.
 import json { Json }
 import time { Date }
-import ./roof { Roof }
+import ./roof { Claim, Roof }
 
 pub data InstallerReply is Json { name: Text, certified: Bool }
 
@@ -13,6 +13,7 @@ pub data RoofReply is Json {
   installed: Date,
   transfers: Int,
   void: Bool,
+  claims: List<ClaimReply>,
 }
 
 pub fn RoofReply.new(serial: Str, roof: Roof) -> RoofReply {
@@ -24,5 +25,28 @@ pub fn RoofReply.new(serial: Str, roof: Roof) -> RoofReply {
     installed: roof.terms.installed,
     transfers: roof.transfers,
     void: roof.is_void(),
+    claims: List.filled_by(roof.claims.size, i => ClaimReply(serial, i + 1, roof.claims[i])),
+  }
+}
+
+pub data ClaimReply is Json {
+  serial: Text,
+  number: Int,
+  claimant: Text,
+  date: Date,
+  cost: Int,
+  percent: Int,
+  covered: Int,
+}
+
+pub fn ClaimReply.new(serial: Str, number: Int, shown: Claim) -> ClaimReply {
+  ClaimReply {
+    serial,
+    number,
+    claimant: shown.claimant,
+    date: shown.date,
+    cost: shown.cost,
+    percent: shown.percent,
+    covered: shown.covered,
   }
 }

@@ -1,7 +1,10 @@
 // One roof and its warranty. Only this module can change one.
 import time { Date }
 import server/store
+import ./coverage { Natural, Percent }
 import ./refusal { Refusal }
+
+const max_claims = 100
 
 pub type Cents = Int where 1 <= it <= 1_000_000_000
 
@@ -13,10 +16,13 @@ pub type Transfers = Int where 0 <= it <= 2
 // What's settled at registration.
 pub data Terms { installer: Text, price: Cents, installed: Date }
 
+pub data Claim { claimant: Text, date: Date, cost: Cents, percent: Percent, covered: Natural }
+
 pub type Roof {
   pub readonly terms: Terms,
   pub readonly owner: Text,
   pub readonly transfers: Transfers = 0,
+  pub readonly claims: List<Claim> = [],  // Claim number n is at index n - 1.
 }
 
 pub Roof is store.Row, Equal
@@ -34,4 +40,37 @@ pub fn Roof.transfer(edit self, to: Str) {
   if @is_void() { fail Refusal.void }
   @owner = to
   @transfers += 1
+}
+
+// R5. Files a claim for the current owner, and returns its number.
+pub fn Roof.file(edit self, date: Date, cost: Cents) -> Int {
+  claim succeeds
+    == (date >= @terms.installed
+      and @transfers < 2
+      and coverage.age(@terms.installed, date) < 20
+      and old @claims.size < 100)
+  claim if succeeds {
+    result == old @claims.size + 1
+      and @claims.size == result
+      and @claims[result - 1].cost == cost
+      and @claims[result - 1].date == date
+      and @claims[result - 1].covered
+        == cost * (100 - 5 * coverage.age(@terms.installed, date)) / 100
+  }
+
+  if date < @terms.installed { fail Refusal.malformed }
+  if @is_void() { fail Refusal.void }
+  age = coverage.age(@terms.installed, date)
+  percent = coverage.percent(age)
+  if percent == 0 { fail Refusal.expired }
+  if @claims.size >= max_claims { fail Refusal.limit }
+
+  covered = coverage.covered(age, cost)
+  @claims.push(Claim { claimant: @owner, date, cost, percent, covered })
+  @claims.size
+}
+
+pub fn Roof.numbered(self, number: Int) -> read Claim {
+  if not 1 <= number <= @claims.size { fail Refusal.not_found }
+  @claims[number - 1]
 }

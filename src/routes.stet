@@ -6,7 +6,7 @@ import server/verbs { Verbs }
 import ./fields { Fields }
 import ./people { is_desk }
 import ./refusal { Refusal }
-import ./replies { InstallerReply, RoofReply }
+import ./replies { ClaimReply, InstallerReply, RoofReply }
 import ./roof { Roof, Terms }
 import ./state { State, database }
 
@@ -17,6 +17,7 @@ pub fn add_routes(edit router: http.Router<Text>) {
   router.write("POST /roofs", register_roof)
   router.read("GET /roofs/:serial", show_roof)
   router.write("POST /roofs/:serial/transfers", transfer_roof)
+  router.write("POST /roofs/:serial/claims", file_claim)
 }
 
 // Makes one change, which is given the caller's name. A refusal undoes it.
@@ -73,5 +74,14 @@ fn transfer_roof(caller: Caller, request: Request, serial: Str, body: Body) -> R
     if user != state.roof(serial).owner { fail Refusal.forbidden }
     to = people.known(Fields(body.bytes, ["to"]).text("to"))
     http.json_of(200, RoofReply(serial, state.transfer(serial, to)))
+  })
+}
+
+fn file_claim(caller: Caller, request: Request, serial: Str, body: Body) -> Response {
+  change(request, caller, (state, user) => {
+    if user != state.roof(serial).owner { fail Refusal.forbidden }
+    sent = Fields(body.bytes, ["date", "cost"])
+    (number, filed) = state.file(serial, sent.date("date"), sent.cents("cost"))
+    http.json_of(201, ClaimReply(serial, number, filed))
   })
 }

@@ -1,6 +1,6 @@
 // Each route's replies, and the order of its refusals.
 import server/scenarios
-import ./scenes { add_roof, certify, client, outcome, roof_body, transfer, with_server }
+import ./scenes { add_roof, certify, client, file, outcome, roof_body, transfer, with_server }
 
 with scenarios
 
@@ -30,7 +30,7 @@ test "a registered roof is shown to the desk, its installer and its owner alone"
     expect added.status() == 201
     expect added.body
       == `{"serial":"R-1","installer":"ann","owner":"bob","price":1000,`
-        + `"installed":"2020-02-29","transfers":0,"void":false}`
+        + `"installed":"2020-02-29","transfers":0,"void":false,"claims":[]}`
 
     for name in ["desk", "ann", "bob"] { expect client(name).get("/roofs/R-1").body == added.body }
     _ = certify("cat", true)
@@ -93,5 +93,61 @@ test "a transfer is refused as not found, forbidden, missing and malformed, all 
     expect outcome(client("bob").post("/roofs/R-1/transfers", `{}`)) == "400 missing"
     expect outcome(transfer("bob", "R-1", "eve")) == "400 malformed"
     expect outcome(transfer("bob", "R-1", "bob")) == "400 malformed"
+  })
+}
+
+test "a claim takes the roof's next number, and the rate for its date" {
+  with_server(() => {
+    add_roof("R-1")
+    add_roof("R-2")
+    first = file("bob", "R-1", 1_001, "2025-02-28")
+    expect first.status() == 201
+    expect first.body
+      == `{"serial":"R-1","number":1,"claimant":"bob","date":"2025-02-28",`
+        + `"cost":1001,"percent":80,"covered":800}`
+
+    second = file("bob", "R-1", 1_001, "2025-03-01")
+    expect second.int_at("number") == 2 and second.int_at("percent") == 75
+    expect file("bob", "R-2", 1).int_at("number") == 1
+    expect transfer("bob", "R-1", "cat").json_at("claims") == "[{first.body},{second.body}]"
+  })
+}
+
+test "repeats are separate claims, even under one idempotency key" {
+  with_server(() => {
+    add_roof("R-1")
+    bob = client("bob").with_header("idempotency-key", "same")
+    for number in 1..=2 {
+      expect bob.post("/roofs/R-1/claims", `{"date":"2021-01-01","cost":5}`).int_at("number")
+        == number
+    }
+  })
+}
+
+test "a claim may be dated from the installation until the 20th anniversary" {
+  with_server(() => {
+    add_roof("R-1")
+    expect outcome(file("bob", "R-1", 100, "2020-02-28")) == "400 malformed"
+    expect file("bob", "R-1", 100, "2020-02-29").int_at("covered") == 100
+    expect file("bob", "R-1", 100, "2040-02-28").int_at("covered") == 5
+    expect outcome(file("bob", "R-1", 100, "2040-02-29")) == "409 expired"
+    expect outcome(file("bob", "R-1", 100, "9999-12-31")) == "409 expired"
+  })
+}
+
+test "filing is refused as not found, forbidden, missing, malformed and void, ahead of expired" {
+  with_server(() => {
+    add_roof("R-1")
+    _ = transfer("bob", "R-1", "cat")
+    _ = transfer("cat", "R-1", "bob")
+    expect outcome(client("cat").post("/roofs/R-2/claims", `{}`)) == "404 not_found"
+    for name in ["desk", "ann", "cat"] {
+      expect outcome(client(name).post("/roofs/R-1/claims", `{}`)) == "403 forbidden"
+    }
+
+    expect outcome(client("bob").post("/roofs/R-1/claims", `{"date":1}`)) == "400 missing"
+    expect outcome(file("bob", "R-1", 0)) == "400 malformed"
+    expect outcome(file("bob", "R-1", 1, "2020-02-28")) == "400 malformed"
+    expect outcome(file("bob", "R-1", 1, "2040-02-29")) == "409 void"
   })
 }

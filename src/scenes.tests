@@ -45,3 +45,8 @@ pub fn add_roof(serial: Str) {
 pub fn transfer(caller: Str, serial: Str, to: Str) -> Reply {
   client(caller).post("/roofs/{serial}/transfers", json.object().put("to", to).finish())
 }
+
+pub fn file(caller: Str, serial: Str, cost: Int, date: Str = "2020-03-01") -> Reply {
+  body = json.object().put("date", date).put("cost", cost).finish()
+  client(caller).post("/roofs/{serial}/claims", body)
+}

@@ -1,8 +1,9 @@
 // The stored data, its caps, and the rules that every change has to follow.
+import time { Date }
 import server/saved_state { Tx }
 import server/store
 import ./refusal { Refusal }
-import ./roof { Roof, Serial }
+import ./roof { Cents, Claim, Roof, Serial }
 
 const max_installers = 1_000
 const max_roofs = 100_000
@@ -67,6 +68,16 @@ fn State.check_room_to_own(self, name: Str) {
   if @roofs.count_by(it => it.owner, name) >= max_owned_by_one { fail Refusal.limit }
 }
 
+// ## Claims
+
+// Returns the new claim, after its number.
+pub fn State.file(edit self, serial: Str, date: Date, cost: Cents) -> (Int, Claim) {
+  var roof = @roof(serial)
+  number = roof.file(date, cost)
+  @roofs.put(serial, roof)
+  (number, roof.numbered(number))
+}
+
 // ## The rules
 
 pub State is saved_state.Stored {
@@ -106,6 +117,18 @@ pub State is saved_state.Stored {
     kept_owner_transfers =
       tx.keeps_rule("only its owner transfers a roof, and each transfer counts", owner_transfers)
     proved require kept_owner_transfers
+
+    owner_claims = all_edits(before, after, (was, now) => {
+      now.claims.size == was.claims.size
+        or (now.claims.size == was.claims.size + 1
+          and now.claims[was.claims.size].claimant == tx.user_id
+          and tx.user_id == was.owner
+          and was.transfers < 2)
+    })
+
+    kept_owner_claims =
+      tx.keeps_rule("only its owner claims on a roof, and not once it's void", owner_claims)
+    proved require kept_owner_claims
   }
 }
 

@@ -1,4 +1,3 @@
-import time { Date }
 import ./roof { Terms }
 
 const new_year = Date { year: 2020, month: 1, day: 1 }
@@ -54,6 +53,13 @@ test "there are at most 100,000 roofs" {
   expect state.register("late", roof_of("ann", "bob")) fails :limit
 }
 
+test "a roof has at most 100 claims" {
+  var state = with_one_roof()
+  for number in 1..=100 { expect state.file("R-1", new_year, 1).0 == number }
+  expect state.file("R-1", new_year, 1) fails :limit
+  expect state.file("R-1", Date { ..new_year, year: 2040 }, 1) fails :expired
+}
+
 // ## The rules
 // A rule that allows too much would be proved too, so these try changes that no route makes.
 
@@ -98,4 +104,23 @@ test "only its owner transfers a roof, and each transfer counts" {
   expect allows(with_one_roof(), caller, state => _ = state.transfer("R-1", "cat"))
     == (caller == "bob")
   expect not allows(with_one_roof(), caller, state => state.roofs.put("R-1", roof_of("ann", "cat")))
+}
+
+test "only its owner claims on a roof, and no claim is removed" {
+  caller = each("ann", "bob", "cat", "desk")
+  var before = with_one_roof()
+  _ = before.file("R-1", new_year, 1)
+  expect allows(before, caller, state => _ = state.file("R-1", new_year, 1)) == (caller == "bob")
+  expect not allows(before, caller, state => state.roofs.put("R-1", roof_of("ann", "bob")))
+}
+
+test "a void roof gets no new claim" {
+  var void = with_one_roof(), claimed = with_one_roof()
+  _ = claimed.file("R-1", new_year, 1)
+  for owner in ["cat", "bob"] {
+    _ = void.transfer("R-1", owner)
+    _ = claimed.transfer("R-1", owner)
+  }
+
+  expect not allows(void, "bob", state => state.roofs.put("R-1", claimed.roof("R-1")))
 }
