@@ -1,4 +1,4 @@
-// The warranty's arithmetic: a roof's age, and how much of a repair is covered.
+// The warranty's arithmetic: a roof's age, how much of a repair is covered, and what's paid.
 import time { Date }
 
 pub type Natural = Int where it >= 0
@@ -41,4 +41,28 @@ pub fn covered(age: Natural, cost: Natural) -> Natural {
   claim result <= cost
 
   Int(i128(cost) * percent(age) / 100)
+}
+
+pub type Status = pending | approved | denied
+
+// `paid` is the roof's new total.
+pub data Approval { payout: Natural, paid: Natural }
+
+// R6 and P2. Returns none if the claim has been decided.
+pub fn approval(price: Natural, paid: Natural, covered: Natural, status: Status) -> Approval? {
+  require paid <= price
+  claim never panics
+  claim (result is not none) == (status == :pending)
+  claim if result is some(approved) {
+    approved.payout == min(covered, price - paid) and approved.paid == paid + approved.payout
+  }
+
+  // Nothing is paid beyond the price or the cover, and nothing is taken back.
+  claim if result is some(approved) {
+    paid <= approved.paid <= price and approved.payout <= covered
+  }
+
+  if status != :pending { return none }
+  payout = min(covered, price - paid)
+  Approval { payout, paid: paid + payout }
 }

@@ -25,3 +25,11 @@ test "coverage falls by 5% a year, and is rounded down" {
   expect covered(each(20, 21, Int.max_value()), 1_000_000_000) == 0
   expect covered(0, Int.max_value()) == Int.max_value()
 }
+
+test "an approval pays what's covered, as far as the price goes" {
+  expect approval(1_000_000, 0, 800, :pending) == Approval { payout: 800, paid: 800 }
+  expect approval(1_000_000, 800, 1_500_000, :pending)
+    == Approval { payout: 999_200, paid: 1_000_000 }
+  expect approval(5, 5, 1, :pending) == Approval { payout: 0, paid: 5 }
+  expect approval(5, 0, 1, each(Status.approved, :denied)) is none
+}

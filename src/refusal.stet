@@ -14,6 +14,8 @@ pub table Refusal | status: u16 {
   duplicate       | 409
   void            | 409
   expired         | 409
+  exhausted       | 409
+  decided         | 409
   limit           | 409
 }
 

@@ -1,6 +1,7 @@
 // The bodies of the replies, as the spec lays them out.
 import json { Json }
 import time { Date }
+import ./coverage { Status }
 import ./roof { Claim, Roof }
 
 pub data InstallerReply is Json { name: Text, certified: Bool }
@@ -11,6 +12,7 @@ pub data RoofReply is Json {
   owner: Text,
   price: Int,
   installed: Date,
+  paid: Int,
   transfers: Int,
   void: Bool,
   claims: List<ClaimReply>,
@@ -23,6 +25,7 @@ pub fn RoofReply.new(serial: Str, roof: Roof) -> RoofReply {
     owner: roof.owner,
     price: roof.terms.price,
     installed: roof.terms.installed,
+    paid: roof.paid,
     transfers: roof.transfers,
     void: roof.is_void(),
     claims: List.filled_by(roof.claims.size, i => ClaimReply(serial, i + 1, roof.claims[i])),
@@ -37,6 +40,8 @@ pub data ClaimReply is Json {
   cost: Int,
   percent: Int,
   covered: Int,
+  status: Status,
+  payout: Int,
 }
 
 pub fn ClaimReply.new(serial: Str, number: Int, shown: Claim) -> ClaimReply {
@@ -48,5 +53,7 @@ pub fn ClaimReply.new(serial: Str, number: Int, shown: Claim) -> ClaimReply {
     cost: shown.cost,
     percent: shown.percent,
     covered: shown.covered,
+    status: shown.status,
+    payout: shown.payout,
   }
 }

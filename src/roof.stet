@@ -1,7 +1,7 @@
 // One roof and its warranty. Only this module can change one.
 import time { Date }
 import server/store
-import ./coverage { Natural, Percent }
+import ./coverage { Natural, Percent, Status }
 import ./refusal { Refusal }
 
 const max_claims = 100
@@ -16,14 +16,30 @@ pub type Transfers = Int where 0 <= it <= 2
 // What's settled at registration.
 pub data Terms { installer: Text, price: Cents, installed: Date }
 
-pub data Claim { claimant: Text, date: Date, cost: Cents, percent: Percent, covered: Natural }
+pub data Claim {
+  claimant: Text,
+  date: Date,
+  cost: Cents,
+  percent: Percent,
+  covered: Natural,
+  status: Status = :pending,
+  payout: Natural = 0,
+}
 
 pub type Roof {
   pub readonly terms: Terms,
   pub readonly owner: Text,
   pub readonly transfers: Transfers = 0,
   pub readonly claims: List<Claim> = [],  // Claim number n is at index n - 1.
+  pub readonly paid: Natural = 0,
 }
+  claim @paid <= @terms.price
+  claim @paid == @claims.sum(one => one.payout)
+
+  // Only an approved claim is paid, and never for more than the repair cost.
+  claim every one in @claims {
+    one.payout <= one.covered <= one.cost and (one.status == :approved or one.payout == 0)
+  }
 
 pub Roof is store.Row, Equal
 
@@ -48,6 +64,7 @@ pub fn Roof.file(edit self, date: Date, cost: Cents) -> Int {
     == (date >= @terms.installed
       and @transfers < 2
       and coverage.age(@terms.installed, date) < 20
+      and @paid < @terms.price
       and old @claims.size < 100)
   claim if succeeds {
     result == old @claims.size + 1
@@ -63,6 +80,7 @@ pub fn Roof.file(edit self, date: Date, cost: Cents) -> Int {
   age = coverage.age(@terms.installed, date)
   percent = coverage.percent(age)
   if percent == 0 { fail Refusal.expired }
+  if @paid == @terms.price { fail Refusal.exhausted }
   if @claims.size >= max_claims { fail Refusal.limit }
 
   covered = coverage.covered(age, cost)
@@ -73,4 +91,26 @@ pub fn Roof.file(edit self, date: Date, cost: Cents) -> Int {
 pub fn Roof.numbered(self, number: Int) -> read Claim {
   if not 1 <= number <= @claims.size { fail Refusal.not_found }
   @claims[number - 1]
+}
+
+// R6. A claim that's pending can be decided even after the roof is void.
+pub fn Roof.decide(edit self, number: Int, approve: Bool) {
+  claim succeeds == (1 <= number <= @claims.size and (old @claims)[number - 1].status == :pending)
+  claim if succeeds and approve {
+    @claims[number - 1].status == :approved
+      and @claims[number - 1].payout == min(@claims[number - 1].covered, @terms.price - old @paid)
+  }
+
+  claim if succeeds and not approve { @claims[number - 1].status == :denied }
+
+  Claim { covered, status, .. } = @numbered(number)
+  if approve {
+    approval = coverage.approval(@terms.price, @paid, covered, status) else fail Refusal.decided
+    @claims[number - 1].status = :approved
+    @claims[number - 1].payout = approval.payout
+    @paid = approval.paid
+  } else {
+    if status != :pending { fail Refusal.decided }
+    @claims[number - 1].status = :denied
+  }
 }

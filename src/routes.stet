@@ -18,6 +18,7 @@ pub fn add_routes(edit router: http.Router<Text>) {
   router.read("GET /roofs/:serial", show_roof)
   router.write("POST /roofs/:serial/transfers", transfer_roof)
   router.write("POST /roofs/:serial/claims", file_claim)
+  router.write("POST /roofs/:serial/claims/:number/decision", decide_claim)
 }
 
 // Makes one change, which is given the caller's name. A refusal undoes it.
@@ -84,4 +85,26 @@ fn file_claim(caller: Caller, request: Request, serial: Str, body: Body) -> Resp
     (number, filed) = state.file(serial, sent.date("date"), sent.cents("cost"))
     http.json_of(201, ClaimReply(serial, number, filed))
   })
+}
+
+fn decide_claim(
+  caller: Caller,
+  request: Request,
+  serial: Str,
+  number: Str,
+  body: Body,
+) -> Response {
+  change(request, caller, (state, user) => {
+    wanted = claim_number(number)
+    _ = state.roof(serial).numbered(wanted)  // An unknown claim comes ahead of a wrong caller.
+    if not is_desk(user) { fail Refusal.forbidden }
+    approve = Fields(body.bytes, ["approve"]).bool("approve")
+    http.json_of(200, ClaimReply(serial, wanted, state.decide(serial, wanted, approve)))
+  })
+}
+
+// A claim has one path, so "01" and "+1" name none.
+fn claim_number(segment: Str) -> Int {
+  if segment.to_int() is some(number) and "{number}" == segment { return number }
+  fail Refusal.not_found
 }

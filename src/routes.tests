@@ -1,6 +1,8 @@
 // Each route's replies, and the order of its refusals.
 import server/scenarios
-import ./scenes { add_roof, certify, client, file, outcome, roof_body, transfer, with_server }
+import ./scenes {
+  add_roof, certify, client, decide, file, outcome, roof_body, transfer, with_server,
+}
 
 with scenarios
 
@@ -30,7 +32,7 @@ test "a registered roof is shown to the desk, its installer and its owner alone"
     expect added.status() == 201
     expect added.body
       == `{"serial":"R-1","installer":"ann","owner":"bob","price":1000,`
-        + `"installed":"2020-02-29","transfers":0,"void":false,"claims":[]}`
+        + `"installed":"2020-02-29","paid":0,"transfers":0,"void":false,"claims":[]}`
 
     for name in ["desk", "ann", "bob"] { expect client(name).get("/roofs/R-1").body == added.body }
     _ = certify("cat", true)
@@ -104,7 +106,7 @@ test "a claim takes the roof's next number, and the rate for its date" {
     expect first.status() == 201
     expect first.body
       == `{"serial":"R-1","number":1,"claimant":"bob","date":"2025-02-28",`
-        + `"cost":1001,"percent":80,"covered":800}`
+        + `"cost":1001,"percent":80,"covered":800,"status":"pending","payout":0}`
 
     second = file("bob", "R-1", 1_001, "2025-03-01")
     expect second.int_at("number") == 2 and second.int_at("percent") == 75
@@ -149,5 +151,54 @@ test "filing is refused as not found, forbidden, missing, malformed and void, ah
     expect outcome(file("bob", "R-1", 0)) == "400 malformed"
     expect outcome(file("bob", "R-1", 1, "2020-02-28")) == "400 malformed"
     expect outcome(file("bob", "R-1", 1, "2040-02-29")) == "409 void"
+  })
+}
+
+test "approvals pay until the price is reached, and then filing is exhausted" {
+  with_server(() => {
+    add_roof("R-1")
+    for _ in 0..4 { _ = file("bob", "R-1", 600) }
+    for (number, approve, status, payout) in [
+      (4, true, "approved", 600),
+      (1, false, "denied", 0),
+      (2, true, "approved", 400),
+      (3, true, "approved", 0),
+    ] {
+      decided = decide("R-1", number, approve)
+      expect decided.status() == 200 and decided.int_at("number") == number
+      expect decided.text_at("status") == status and decided.int_at("payout") == payout
+    }
+
+    expect client("bob").get("/roofs/R-1").int_at("paid") == 1_000
+    expect outcome(file("bob", "R-1", 1)) == "409 exhausted"
+    expect outcome(file("bob", "R-1", 1, "2040-02-29")) == "409 expired"
+  })
+}
+
+test "a claim can't be decided again" {
+  with_server(() => {
+    add_roof("R-1")
+    _ = file("bob", "R-1", 600)
+    first = decide("R-1", 1, each(true, false))
+    for approve in [true, false] { expect outcome(decide("R-1", 1, approve)) == "409 decided" }
+    expect client("bob").get("/roofs/R-1").json_at("claims.0") == first.body
+  })
+}
+
+test "deciding is refused as not found, forbidden, missing and malformed, all ahead of decided" {
+  with_server(() => {
+    add_roof("R-1")
+    _ = file("bob", "R-1", 600)
+    _ = decide("R-1", 1, true)
+    (bob, desk) = (client("bob"), client("desk"))
+    expect outcome(bob.post("/roofs/R-2/claims/1/decision", `{}`)) == "404 not_found"
+    for number in ["0", "2", "-1", "01", "+1", "1.0", "one", "18446744073709551617"] {
+      expect outcome(bob.post("/roofs/R-1/claims/{number}/decision", `{}`)) == "404 not_found"
+    }
+
+    path = "/roofs/R-1/claims/1/decision"
+    expect outcome(bob.post(path, `{}`)) == "403 forbidden"
+    expect outcome(desk.post(path, `{}`)) == "400 missing"
+    expect outcome(desk.post(path, `{"approve":null}`)) == "400 malformed"
   })
 }

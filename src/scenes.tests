@@ -50,3 +50,8 @@ pub fn file(caller: Str, serial: Str, cost: Int, date: Str = "2020-03-01") -> Re
   body = json.object().put("date", date).put("cost", cost).finish()
   client(caller).post("/roofs/{serial}/claims", body)
 }
+
+pub fn decide(serial: Str, number: Int, approve: Bool) -> Reply {
+  body = json.object().put("approve", approve).finish()
+  client("desk").post("/roofs/{serial}/claims/{number}/decision", body)
+}

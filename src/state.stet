@@ -78,6 +78,14 @@ pub fn State.file(edit self, serial: Str, date: Date, cost: Cents) -> (Int, Clai
   (number, roof.numbered(number))
 }
 
+// Returns the claim as it is afterward.
+pub fn State.decide(edit self, serial: Str, number: Int, approve: Bool) -> Claim {
+  var roof = @roof(serial)
+  roof.decide(number, approve)
+  @roofs.put(serial, roof)
+  roof.numbered(number)
+}
+
 // ## The rules
 
 pub State is saved_state.Stored {
@@ -129,6 +137,26 @@ pub State is saved_state.Stored {
     kept_owner_claims =
       tx.keeps_rule("only its owner claims on a roof, and not once it's void", owner_claims)
     proved require kept_owner_claims
+
+    desk_decides = all_edits(before, after, (was, now) => {
+      was.claims.size <= now.claims.size and every i in 0..was.claims.size {
+        now.claims[i] == was.claims[i] or (by_desk and is_decision(was.claims[i], now.claims[i]))
+      }
+    })
+
+    kept_desk_decides =
+      tx.keeps_rule("a claim only changes when the desk decides it, once", desk_decides)
+    proved require kept_desk_decides
+
+    start_pending = roofs.all_changes(before.roofs, (_, old_roof, new_roof) => {
+      now = new_roof else return true
+      every i in (old_roof?.claims.size else 0)..now.claims.size {
+        now.claims[i].status == :pending
+      }
+    })
+
+    kept_start_pending = tx.keeps_rule("a new claim is pending", start_pending)
+    proved require kept_start_pending
   }
 }
 
@@ -137,4 +165,8 @@ fn all_edits(before: State, after: State, rule: fn(Roof, Roof) -> Bool) -> Bool 
   after.roofs.all_changes(before.roofs, (_, old_roof, new_roof) => {
     if old_roof is some(was) and new_roof is some(now) { rule(was, now) } else { true }
   })
+}
+
+fn is_decision(was: Claim, now: Claim) -> Bool {
+  was.status == :pending and now == Claim { ..was, status: now.status, payout: now.payout }
 }

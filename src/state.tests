@@ -55,8 +55,12 @@ test "there are at most 100,000 roofs" {
 
 test "a roof has at most 100 claims" {
   var state = with_one_roof()
-  for number in 1..=100 { expect state.file("R-1", new_year, 1).0 == number }
+  for number in 1..=100 { expect state.file("R-1", new_year, 1_000).0 == number }
+  _ = state.decide("R-1", 1, approve: false)  // A decided claim keeps its place.
   expect state.file("R-1", new_year, 1) fails :limit
+
+  _ = state.decide("R-1", 100, approve: true)
+  expect state.file("R-1", new_year, 1) fails :exhausted
   expect state.file("R-1", Date { ..new_year, year: 2040 }, 1) fails :expired
 }
 
@@ -123,4 +127,29 @@ test "a void roof gets no new claim" {
   }
 
   expect not allows(void, "bob", state => state.roofs.put("R-1", claimed.roof("R-1")))
+}
+
+// Bob has claimed this cost on R-1, and the desk may have decided.
+fn with_claim(cost: Cents, approve: Bool? = none) -> State {
+  var state = with_one_roof()
+  _ = state.file("R-1", new_year, cost)
+  if approve is some(decision) { _ = state.decide("R-1", 1, decision) }
+  state
+}
+
+fn allows_step(before: State, caller: Str, after: State) -> Bool {
+  allows(before, caller, state => state.roofs.put("R-1", after.roof("R-1")))
+}
+
+test "a claim only changes when the desk decides it, once" {
+  (caller, approve) = (each("ann", "bob", "desk"), each(true, false))
+  expect allows_step(with_claim(5), caller, with_claim(5, approve)) == (caller == "desk")
+  expect not allows_step(with_claim(5), caller, with_claim(6, approve))
+  expect not allows_step(with_claim(5, approve), caller, with_claim(5, not approve))
+  expect not allows_step(with_claim(5, approve), caller, with_claim(5))
+}
+
+test "a new claim is pending" {
+  expect allows_step(with_one_roof(), "bob", with_claim(5))
+  expect not allows_step(with_one_roof(), "bob", with_claim(5, each(true, false)))
 }
