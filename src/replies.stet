@@ -57,3 +57,5 @@ pub fn ClaimReply.new(serial: Str, number: Int, shown: Claim) -> ClaimReply {
     payout: shown.payout,
   }
 }
+
+pub data PendingReply is Json { claims: List<ClaimReply> }

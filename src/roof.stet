@@ -17,6 +17,7 @@ pub type Transfers = Int where 0 <= it <= 2
 pub data Terms { installer: Text, price: Cents, installed: Date }
 
 pub data Claim {
+  sequence: Int,  // Its place in the order of filing, among the claims on all roofs.
   claimant: Text,
   date: Date,
   cost: Cents,
@@ -59,7 +60,7 @@ pub fn Roof.transfer(edit self, to: Str) {
 }
 
 // R5. Files a claim for the current owner, and returns its number.
-pub fn Roof.file(edit self, date: Date, cost: Cents) -> Int {
+pub fn Roof.file(edit self, date: Date, cost: Cents, sequence: Int) -> Int {
   claim succeeds
     == (date >= @terms.installed
       and @transfers < 2
@@ -84,7 +85,7 @@ pub fn Roof.file(edit self, date: Date, cost: Cents) -> Int {
   if @claims.size >= max_claims { fail Refusal.limit }
 
   covered = coverage.covered(age, cost)
-  @claims.push(Claim { claimant: @owner, date, cost, percent, covered })
+  @claims.push(Claim { sequence, claimant: @owner, date, cost, percent, covered })
   @claims.size
 }
 

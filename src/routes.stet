@@ -6,7 +6,7 @@ import server/verbs { Verbs }
 import ./fields { Fields }
 import ./people { is_desk }
 import ./refusal { Refusal }
-import ./replies { ClaimReply, InstallerReply, RoofReply }
+import ./replies { ClaimReply, InstallerReply, PendingReply, RoofReply }
 import ./roof { Roof, Terms }
 import ./state { State, database }
 
@@ -19,6 +19,7 @@ pub fn add_routes(edit router: http.Router<Text>) {
   router.write("POST /roofs/:serial/transfers", transfer_roof)
   router.write("POST /roofs/:serial/claims", file_claim)
   router.write("POST /roofs/:serial/claims/:number/decision", decide_claim)
+  router.read("GET /pending", list_pending)
 }
 
 // Makes one change, which is given the caller's name. A refusal undoes it.
@@ -107,4 +108,12 @@ fn decide_claim(
 fn claim_number(segment: Str) -> Int {
   if segment.to_int() is some(number) and "{number}" == segment { return number }
   fail Refusal.not_found
+}
+
+fn list_pending(caller: Caller, request: Request) -> PendingReply {
+  claim if succeeds { caller.id == "desk" }
+
+  if not is_desk(caller.id) { fail Refusal.forbidden.to_error() }
+  pending = database.read(request, state => state.pending())
+  PendingReply { claims: pending.map(one => ClaimReply(one.serial, one.number, one.filed)) }
 }

@@ -202,3 +202,22 @@ test "deciding is refused as not found, forbidden, missing and malformed, all ah
     expect outcome(desk.post(path, `{"approve":null}`)) == "400 malformed"
   })
 }
+
+test "the desk alone sees the pending claims, in the order of filing and not of dates" {
+  with_server(() => {
+    expect client("desk").get("/pending").body == `{"claims":[]}`
+    add_roof("R-1")
+    add_roof("R-2")
+    first = file("bob", "R-2", 1, "2030-01-01")
+    _ = file("bob", "R-1", 2, "2025-01-01")
+    third = file("bob", "R-1", 3, "2021-01-01")
+    fourth = file("bob", "R-2", 4, "2022-01-01")
+    _ = decide("R-1", 1, false)
+    expect client("desk").get("/pending").json_at("claims")
+      == "[{first.body},{third.body},{fourth.body}]"
+
+    for name in ["ann", "bob"] {
+      expect outcome(client(name).get("/pending")) == "403 forbidden"
+    }
+  })
+}

@@ -9,6 +9,7 @@ const max_installers = 1_000
 const max_roofs = 100_000
 const max_registered_by_one = 10_000
 const max_owned_by_one = 10_000
+const max_listed = 100
 
 pub data Certificate {}
 
@@ -16,18 +17,26 @@ pub type State {
   // By name. Only those who are certified now have a row.
   installers: store.Table<Text, Certificate> = store.Table(),
   roofs: store.Table<Text, Roof, store.InMemory, RoofIndexes> = store.Table(),  // by serial
+  claims_filed: Int = 0,
 }
 
 pub State is store.Tables
 
 pub const database = saved_state.Database<State>.new()
 
-pub data RoofIndexes { installer: store.Index<Text>, owner: store.Index<Text> }
+pub data RoofIndexes {
+  installer: store.Index<Text>,
+  owner: store.Index<Text>,
+  first_pending: store.Index<Int>,  // The sequence of the roof's earliest pending claim, if any.
+}
 
 RoofIndexes is store.Indexes<Text, Roof> {
   fn add_keys(edit self, _serial: Text, roof: Roof) {
     @installer.add(roof.terms.installer)
     @owner.add(roof.owner)
+    if roof.claims.first_where(one => one.status == :pending) is some(first) {
+      @first_pending.add(first.sequence)
+    }
   }
 }
 
@@ -73,7 +82,8 @@ fn State.check_room_to_own(self, name: Str) {
 // Returns the new claim, after its number.
 pub fn State.file(edit self, serial: Str, date: Date, cost: Cents) -> (Int, Claim) {
   var roof = @roof(serial)
-  number = roof.file(date, cost)
+  number = roof.file(date, cost, @claims_filed)
+  @claims_filed += 1
   @roofs.put(serial, roof)
   (number, roof.numbered(number))
 }
@@ -86,13 +96,31 @@ pub fn State.decide(edit self, serial: Str, number: Int, approve: Bool) -> Claim
   roof.numbered(number)
 }
 
+pub data Waiting { serial: Text, number: Int, filed: Claim }
+
+// Returns the earliest pending claims, earliest first. The first n of those are all on the n roofs
+// that have waited longest, so the index needs only one entry for a roof, and not one for a claim.
+pub fn State.pending(self) -> List<Waiting> {
+  var found = List<Waiting>()
+  for row in @roofs.all_by(it => it.first_pending).limit(max_listed) {
+    for index, filed in row.value().claims {
+      if filed.status != :pending { continue }
+      found.push(Waiting { serial: row.key(), number: index + 1, filed })
+    }
+  }
+
+  found.sort_by_int(waiting => waiting.filed.sequence)
+  found.truncate(max_listed)
+  found
+}
+
 // ## The rules
 
 pub State is saved_state.Stored {
   // The routes refuse a bad call themselves. These rules are proved for all of them, so that one
   // which forgets a check can't be released.
   fn rules(before: State, after: State, edit tx: Tx) {
-    State { installers, roofs } = after
+    State { installers, roofs, claims_filed: _ } = after
 
     // Spelled out, so that a slip in the routes' `is_desk` can't get past the proof.
     by_desk = tx.user_id == "desk"

@@ -1,3 +1,4 @@
+import random
 import ./roof { Terms }
 
 const new_year = Date { year: 2020, month: 1, day: 1 }
@@ -62,6 +63,40 @@ test "a roof has at most 100 claims" {
   _ = state.decide("R-1", 100, approve: true)
   expect state.file("R-1", new_year, 1) fails :exhausted
   expect state.file("R-1", Date { ..new_year, year: 2040 }, 1) fails :expired
+}
+
+// ## The pending list
+
+type RoofCount = Int where 1 <= it <= 150
+
+test "the pending list is the start of a plain queue" (roofs: RoofCount, seed: u64) {
+  var state = State {}, queue = List<(Text, Int)>(), rng = random.new(seed)
+  for i in 0..roofs { state.register("R-{i}", roof_of("ann", "bob")) }
+  for _ in 0..min(roofs * 100, 400) {
+    serial = "R-{rng.below(roofs)}"
+    if state.roof(serial).claims.size < 100 {
+      queue.push((serial, state.file(serial, new_year, 1).0))
+    }
+
+    if rng.below(3) == 0 and not queue.is_empty() {
+      (decided, number) = queue.remove(rng.below(queue.size))
+      _ = state.decide(decided, number, approve: rng.below(2) == 0)
+    }
+  }
+
+  expect state.pending().map(one => (copy one.serial, one.number)) == queue.first_items(100)
+}
+
+test "the pending list stops at 100 claims, and moves up as they're decided" {
+  var state = State {}
+  for i in reverse 0..102 {
+    state.register("R-{i}", roof_of("ann", "bob"))
+    _ = state.file("R-{i}", new_year, 1)
+  }
+
+  expect state.pending().map(one => copy one.serial) == List.filled_by(100, i => "R-{101 - i}")
+  _ = state.decide("R-101", 1, approve: false)
+  expect state.pending().map(one => copy one.serial) == List.filled_by(100, i => "R-{100 - i}")
 }
 
 // ## The rules
