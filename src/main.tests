@@ -1,5 +1,6 @@
 // What holds for the server as a whole.
-import server/scenarios { anonymous }
+import json
+import server/scenarios { Reply, anonymous, kill, start }
 import ./scenes { client, outcome, with_server }
 
 with scenarios
@@ -31,8 +32,91 @@ test "an unknown route or method is not found" {
       expect outcome(client("bob").put(path, "")) == "404 not_found"
     }
 
+    expect client("desk").call("HEAD", "/pending", "").status() == 404
     for method in ["GET", "POST", "DELETE", "OPTIONS", "BREW"] {
       expect outcome(client("bob").call(method, "/installers/ann", "")) == "404 not_found"
     }
+  })
+}
+
+// The reply may have more fields than these.
+fn expect_reply(reply: Reply, status: Int, fields: Str) {
+  expect reply.status() == status
+  wanted = json.parse(fields)
+  for field in wanted.root().entries() { expect reply.json_at(field.name) == field.value.json() }
+}
+
+test "the owner's examples" {
+  with_server(() => {
+    expect_reply(
+      client("ann")
+        .post("/roofs", `{"serial":"R-1","owner":"bob","price":1000000,"installed":"2020-02-29"}`),
+      403,
+      `{"error":"forbidden"}`,
+    )
+
+    expect_reply(
+      client("desk").put("/installers/ann", `{"certified":true}`),
+      200,
+      `{"name":"ann","certified":true}`,
+    )
+
+    expect_reply(
+      client("ann")
+        .post("/roofs", `{"serial":"R-1","owner":"bob","price":1000000,"installed":"2020-02-29"}`),
+      201,
+      `{"serial":"R-1","installer":"ann","owner":"bob","price":1000000,"paid":0,"transfers":0,"void":false,"claims":[]}`,
+    )
+
+    expect_reply(
+      client("bob").post("/roofs/R-1/claims", `{"date":"2025-02-28","cost":1001}`),
+      201,
+      `{"number":1,"claimant":"bob","percent":80,"covered":800,"status":"pending","payout":0}`,
+    )
+
+    expect_reply(
+      client("bob").post("/roofs/R-1/transfers", `{"to":"cat"}`),
+      200,
+      `{"owner":"cat","transfers":1,"void":false}`,
+    )
+
+    expect_reply(
+      client("cat").post("/roofs/R-1/claims", `{"date":"2025-03-01","cost":2000000}`),
+      201,
+      `{"number":2,"claimant":"cat","percent":75,"covered":1500000,"status":"pending","payout":0}`,
+    )
+
+    expect_reply(
+      client("desk").post("/roofs/R-1/claims/1/decision", `{"approve":true}`),
+      200,
+      `{"number":1,"claimant":"bob","status":"approved","payout":800}`,
+    )
+
+    expect_reply(
+      client("cat").post("/roofs/R-1/transfers", `{"to":"bob"}`),
+      200,
+      `{"owner":"bob","paid":800,"transfers":2,"void":true}`,
+    )
+
+    kill()
+    start([])
+
+    expect_reply(
+      client("desk").post("/roofs/R-1/claims/2/decision", `{"approve":true}`),
+      200,
+      `{"number":2,"claimant":"cat","status":"approved","payout":999200}`,
+    )
+
+    expect_reply(
+      client("desk").post("/roofs/R-1/claims/1/decision", `{"approve":true}`),
+      409,
+      `{"error":"decided"}`,
+    )
+
+    expect_reply(
+      client("bob").post("/roofs/R-1/claims", `{"date":"2025-04-01","cost":500}`),
+      409,
+      `{"error":"void"}`,
+    )
   })
 }
