@@ -1,0 +1,124 @@
+// P3 and P4: what holds when callers act at once, and when the machine fails.
+import tasks
+import server/scenarios { Reply, kill, power_loss, start }
+import ./scenes {
+  add_roof, certify, client, decide, file, outcome, roof_body, transfer, with_server,
+}
+
+with scenarios
+
+fn shown(serial: Str) -> Reply { client("desk").get("/roofs/{serial}") }
+
+fn sum_of_payouts(roof: Reply) -> Int {
+  List.filled_by(roof.int_at("claims.size"), i => roof.int_at("claims.{i}.payout")).sum()
+}
+
+// ## Simultaneous callers
+// `simulate(only: [], …)` tries many orders of the server's tasks, with no faults.
+
+test "of several decisions on one claim, exactly one counts" {
+  with_server(() => {
+    add_roof("R-1")
+    _ = file("bob", "R-1", 300)
+    replies = simulate(only: [], () => tasks.map_index(4, i => decide("R-1", 1, i % 2 == 0)))
+    expect replies.map(outcome).sorted() == ["200", "409 decided", "409 decided", "409 decided"]
+
+    roof = shown("R-1")
+    expect replies.any(reply => reply.body == roof.json_at("claims.0"))
+    expect roof.int_at("paid") == sum_of_payouts(roof)
+  })
+}
+
+test "approvals that race for the last of the price share exactly that" {
+  with_server(() => {
+    add_roof("R-1")
+    for _ in 0..3 { _ = file("bob", "R-1", 600) }
+    replies = simulate(only: [], () => tasks.map_index(6, i => decide("R-1", i % 3 + 1, true)))
+    approved = replies.filter(reply => reply.status() == 200)
+    expect approved.map(reply => reply.int_at("payout")).sorted() == [0, 400, 600]
+
+    roof = shown("R-1")
+    expect roof.int_at("paid") == 1_000 and sum_of_payouts(roof) == 1_000
+  })
+}
+
+test "an owner can't hand a roof to two people, or claim once it's gone" {
+  with_server(() => {
+    add_roof("R-1")
+    (to_cat, to_ann, filed) = simulate(
+      only: [],
+      () => tasks.all(
+        () => transfer("bob", "R-1", "cat"),
+        () => transfer("bob", "R-1", "ann"),
+        () => file("bob", "R-1", 5),
+      ),
+    )
+
+    (won, lost) = if to_cat.status() == 200 { (to_cat, to_ann) } else { (to_ann, to_cat) }
+    expect outcome(lost) == "403 forbidden" and shown("R-1").body == won.body
+    expect outcome(filed) == if won.int_at("claims.size") == 1 { "201" } else { "403 forbidden" }
+  })
+}
+
+test "a serial is registered once, and claims get different numbers" {
+  with_server(() => {
+    add_roof("R-1")
+    (added, filed) = simulate(
+      only: [],
+      () => tasks.all(
+        () => tasks.map_index(2, _ => client("ann").post("/roofs", roof_body("R-2"))),
+        () => tasks.map_index(3, _ => file("bob", "R-1", 5)),
+      ),
+    )
+
+    expect added.map(outcome).sorted() == ["201", "409 duplicate"]
+    expect filed.map(reply => reply.int_at("number")).sorted() == [1, 2, 3]
+  })
+}
+
+// ## Failures
+
+test "every kind of change survives a kill or a power failure" {
+  with_server(() => {
+    add_roof("R-1")
+    _ = certify("cat", true)
+    _ = certify("ann", false)
+    for cost in [100, 200, 300] { _ = file("bob", "R-1", cost) }
+    _ = decide("R-1", 1, true)
+    _ = decide("R-1", 2, false)
+    last = transfer("bob", "R-1", "cat")
+
+    if each(true, false) { kill() } else { power_loss() }
+    start([])
+    expect shown("R-1").body == last.body
+    expect outcome(client("ann").post("/roofs", roof_body("R-2"))) == "403 forbidden"
+    expect outcome(client("cat").post("/roofs", roof_body("R-2"))) == "201"
+
+    // The order of filing goes on from where it was.
+    later = file("bob", "R-2", 1)
+    expect client("desk").get("/pending").json_at("claims")
+      == "[{last.json_at("claims.2")},{later.body}]"
+  })
+}
+
+// This runs many times, with a crash, a power loss, a full disk or a failed sync at each write.
+test "whatever fails, an acknowledged change is kept, and a retried approval pays once" {
+  with_server(() => {
+    add_roof("R-1")
+    _ = file("bob", "R-1", 300)
+    (decided, filed, moved) = simulate(() => {
+      (decide("R-1", 1, true), file("bob", "R-1", 5), transfer("bob", "R-1", "cat"))
+    })
+
+    roof = shown("R-1")
+    if decided.end is :status(200) { expect roof.json_at("claims.0") == decided.body }
+    if filed.end is :status(201) { expect roof.json_at("claims.1") == filed.body }
+    if moved.end is :status(200) { expect roof.text_at("owner") == "cat" }
+
+    is_pending = roof.text_at("claims.0.status") == "pending"
+    expect outcome(decide("R-1", 1, true)) == if is_pending { "200" } else { "409 decided" }
+    power_loss()
+    start([])
+    expect shown("R-1").int_at("paid") == 300 and sum_of_payouts(shown("R-1")) == 300
+  })
+}
