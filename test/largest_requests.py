@@ -1,0 +1,48 @@
+#!/usr/bin/env python3
+"""Sends the built server its largest bodies, and asks for its largest replies."""
+import json
+import os
+import sys
+
+sys.path.insert(0, os.path.join(os.path.dirname(os.path.abspath(__file__)), "lib"))
+from desk import Client, roof, start
+
+MAX_BODY = 16_384
+SERIAL = "S" * 40
+TOO_LARGE = (413, {"error": "too_large"})
+
+
+def padded(fields):
+    """Fills the body to its limit with an unknown field, nested as deeply as will fit."""
+    start = json.dumps(fields)[:-1] + ', "unknown": '
+    depth = (MAX_BODY - len(start) - 1) // 2
+    return (start + "[" * depth + "]" * depth + "}").ljust(MAX_BODY).encode()
+
+
+def send_largest(caller, method, path, fields):
+    body = padded(fields)
+    assert Client().call(caller, method, path, body + b" ") == TOO_LARGE
+    assert Client().call(caller, method, path, iter([body, b" "])) == TOO_LARGE  # in chunks
+    return Client().must(caller, method, path, body)
+
+
+server = start(["desk", "ann", "bob", "cat"], ".")
+try:
+    send_largest("desk", "PUT", "/installers/ann", {"certified": True})
+    send_largest("ann", "POST", "/roofs", roof(SERIAL, "bob"))
+    send_largest("bob", "POST", f"/roofs/{SERIAL}/transfers", {"to": "cat"})
+
+    claims = f"/roofs/{SERIAL}/claims"
+    dearest = {"date": "2020-02-29", "cost": 1_000_000_000}
+    filed = [send_largest("cat", "POST", claims, dearest) for _ in range(100)]
+    assert Client().call("cat", "POST", claims, dearest) == (409, {"error": "limit"})
+    assert send_largest("desk", "GET", "/pending", dearest) == {"claims": filed}
+    assert send_largest("ann", "GET", f"/roofs/{SERIAL}", dearest)["claims"] == filed
+
+    approved = send_largest("desk", "POST", f"{claims}/100/decision", {"approve": True})
+    assert approved["payout"] == 1_000_000_000
+
+    assert Client().call("cat", "POST", claims, b" " * 1_000_000) == TOO_LARGE
+    assert Client().call("eve", "POST", claims, b" " * 1_000_000) == (401, {"error": "unauthorized"})
+finally:
+    server.kill()
