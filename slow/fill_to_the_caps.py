@@ -1,0 +1,107 @@
+#!/usr/bin/env python3
+"""Fills the built server to each of its caps, restarts it, and prints its times and memory.
+
+    PROGRAM=tmp/main PORT=8080 slow/fill_to_the_caps.py [ROOFS]
+
+ROOFS of the 100,000 roofs get all 100 of their claims. The default is 1,000.
+"""
+import os
+import sys
+import tempfile
+import time
+from contextlib import contextmanager
+from multiprocessing import Pool
+
+sys.path.insert(0, os.path.join(os.path.dirname(os.path.abspath(__file__)), "..", "test", "lib"))
+from desk import Client, roof, start
+
+NAMES = ["desk"] + [f"user-{i}" for i in range(1_001)]
+LIMIT = (409, {"error": "limit"})
+WORKERS = 16
+
+
+def serial_of(index):
+    return f"{index:040}"
+
+
+def holder_of(index):
+    """Each of ten users registers and owns 10,000 roofs."""
+    return f"user-{index // 10_000}"
+
+
+def register(indexes):
+    client = Client()
+    for index in indexes:
+        client.must(holder_of(index), "POST", "/roofs", roof(serial_of(index), holder_of(index)))
+
+
+def file_claims(indexes):
+    client = Client()
+    for index in indexes:
+        for _ in range(100):
+            body = {"date": "2020-03-01", "cost": 1_000_000_000}
+            client.must(holder_of(index), "POST", f"/roofs/{serial_of(index)}/claims", body)
+
+
+def in_parallel(work, indexes):
+    with Pool(WORKERS) as pool:
+        pool.map(work, [indexes[i::WORKERS] for i in range(WORKERS)])
+
+
+@contextmanager
+def timed(what):
+    began = time.monotonic()
+    yield
+    print(f"{what}: {time.monotonic() - began:.3f} s", flush=True)
+
+
+def print_memory(server):
+    with open(f"/proc/{server.pid}/status") as status:
+        print(next(line for line in status if line.startswith("VmHWM")), end="")
+
+
+def fill(full_roofs):
+    for name in NAMES[1:-1]:
+        Client().must("desk", "PUT", f"/installers/{name}", {"certified": True})
+    assert Client().call("desk", "PUT", f"/installers/{NAMES[-1]}", {"certified": True}) == LIMIT
+
+    with timed("100,000 roofs"):
+        in_parallel(register, range(20_000))
+        assert Client().call("user-0", "POST", "/roofs", roof("late", "user-10")) == LIMIT
+        assert Client().call("user-10", "POST", "/roofs", roof("late", "user-0")) == LIMIT
+        transfers = f"/roofs/{serial_of(0)}/transfers"
+        assert Client().call("user-0", "POST", transfers, {"to": "user-1"}) == LIMIT
+        in_parallel(register, range(20_000, 100_000))
+    assert Client().call("user-10", "POST", "/roofs", roof("late", "user-10")) == LIMIT
+
+    with timed(f"{full_roofs * 100:,} claims"):
+        in_parallel(file_claims, range(full_roofs))
+
+
+def main(full_roofs, folder):
+    server = start(NAMES, folder)
+    try:
+        fill(full_roofs)
+        with timed("the pending list"):
+            pending = Client().must("desk", "GET", "/pending")
+        assert len(pending["claims"]) == 100
+        print_memory(server)
+
+        server.kill()
+        server.wait()
+        with timed("a restart"):
+            server = start(NAMES, folder)
+        assert Client().must("desk", "GET", "/pending") == pending
+        assert Client().call("user-10", "POST", "/roofs", roof("late", "user-10")) == LIMIT
+        with timed("a decision"):
+            path = f"/roofs/{serial_of(0)}/claims/100/decision"
+            assert Client().must("desk", "POST", path, {"approve": True})["payout"] == 1_000_000_000
+        print_memory(server)
+    finally:
+        server.kill()
+        server.wait()
+
+
+if __name__ == "__main__":
+    with tempfile.TemporaryDirectory() as folder:
+        main(int(sys.argv[1]) if len(sys.argv) > 1 else 1_000, folder)
