@@ -34,7 +34,9 @@ fn main() {
   system.private_file_modes()  // so that this machine's other users can't read what it saves
   port = settings.port("PORT") else 8080
   tokens = config.tokens_from_env("TOKENS")
-  http_config = http.Config { max_body }
+
+  // A path may be as long as a request's head, so that a long serial gets the spec's refusals.
+  http_config = http.Config { max_body, max_path_bytes: 32_768 }
 
   // Check the settings first, since opening the data may upgrade it, and that can't be undone.
   http_config.validate(host)

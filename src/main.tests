@@ -1,7 +1,7 @@
 // What holds for the server as a whole.
 import json
-import server/scenarios { Reply, anonymous, kill, start }
-import ./scenes { client, outcome, with_server }
+import server/scenarios { Reply, anonymous, kill, set_disk_fault, start }
+import ./scenes { add_roof, client, file, outcome, with_server }
 
 with scenarios
 
@@ -36,6 +36,27 @@ test "an unknown route or method is not found" {
     for method in ["GET", "POST", "DELETE", "OPTIONS", "BREW"] {
       expect outcome(client("bob").call(method, "/installers/ann", "")) == "404 not_found"
     }
+  })
+}
+
+test "a very long path gets the spec's refusals" {
+  with_server(() => {
+    path = "/roofs/{"x".repeat(30_000)}"
+    expect outcome(anonymous().get(path)) == "401 unauthorized"
+    expect outcome(client("desk").get(path)) == "404 not_found"
+  })
+}
+
+test "a failure that the spec doesn't list still has a word, and changes nothing" {
+  with_server(() => {
+    add_roof("R-1")
+    expect outcome(client("desk").with_header("padding", "x".repeat(40_000)).get("/pending"))
+      == "431 refused"
+
+    set_disk_fault(:full)
+    expect outcome(file("bob", "R-1", 1)) == "507 full"
+    set_disk_fault(:ok)
+    expect client("bob").get("/roofs/R-1").json_at("claims") == "[]"
   })
 }
 

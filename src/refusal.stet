@@ -24,19 +24,26 @@ pub fn Refusal.to_error(self) -> error.Error { error.new(@status, code: "{self}"
 // Makes the reply for every failure, including the library's own.
 pub fn respond(_request: Request, failure: error.Error) -> Response {
   if in_spec_terms(failure) is some(refusal) { return error_reply(refusal.status, refusal.name) }
-  error_reply(failure.status, failure.client_code())
+  error_reply(failure.status, word_beyond_spec(failure.status))
 }
 
-// Returns none for the program's own failures, which already have their word, and for those that
-// the spec has no word for, such as a full disk.
+// Returns none for a failure that the spec has no word for, such as a full disk.
 fn in_spec_terms(failure: error.Error) -> Refusal? {
-  match try http.refusal_of(failure) {
+  by_library = http.refusal_of(failure) else return Refusal.from_name(failure.client_code())
+  match by_library {
     :not_signed_in => :unauthorized
     :too_large => :too_large
     :no_route | :wrong_method | :bad_path | :bad_param => :not_found
     :malformed if failure.status == 400 => :malformed
     else => none
   }
+}
+
+table word_beyond_spec(status: u16) -> Str {
+  400..=499 => "refused"
+  503       => "unavailable"
+  507       => "full"
+  else      => "internal"
 }
 
 fn error_reply(status: u16, word: Str) -> Response {
