@@ -17,3 +17,20 @@
 5. A warranty survives one transfer. After the second, it takes no new claim and no transfer.
 6. Only the desk, the installer and the current owner can see a roof.
 7. What the server has acknowledged is never lost, and a refused call changes nothing.
+
+## Other rules that a user would notice
+- If a body repeats a field, the last value counts. A body that begins with a byte-order mark, or
+  isn't UTF-8, is `malformed`. Its content type isn't looked at.
+- HEAD is an unknown method. A path is `not_found` if it has a final slash, can't be decoded, or
+  writes a claim's number in another way, such as `01`. A query is ignored.
+- An `idempotency-key` header is ignored, so a claim that's sent again is a new claim.
+- Certifying someone who is certified already succeeds, even at the cap of 1,000.
+- A claim whose covered amount rounds down to 0 is still filed. Decided claims count toward a roof's
+  100.
+- The server reads TOKENS when it starts. Someone who is taken out keeps their roofs and their
+  certification, and the desk can only remove that while their name is in TOKENS.
+- A failure that the spec doesn't list keeps its HTTP status, and its word is `full` (507),
+  `unavailable` (503), `internal` (another 5xx) or `refused` (a 4xx, as for headers over 32 KB).
+  After a 5xx other than 507, the change may have been saved.
+- PORT is 8080 and DATA is `data` if they aren't set. The server library prints `ready` and the port
+  on standard output, and reads its own optional settings, such as STET_MEMORY and BACKUP_SENT.
