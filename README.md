@@ -33,7 +33,7 @@ allow, so give such a desk 3 GB.
 - Whichever route saves it: only the desk changes who is certified, only a certified installer
   registers a roof, and only its owner transfers it or claims on it, and neither after the second
   transfer. A claim starts as pending, and only changes when the desk decides it, once. No roof or
-  claim is removed, and a roof's installer, price and date never change. (src/state.stet)
+  claim is removed, and a roof's installer, price and date never change. (src/state_rules.stet)
 - `GET /roofs/{serial}` succeeds for nobody but the desk, the installer and the owner, and
   `GET /pending` for nobody but the desk. (src/routes.stet)
 

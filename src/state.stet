@@ -1,4 +1,6 @@
-// The stored data, its caps, and the rules that every change has to follow.
+// The stored data and its caps. state_rules.stet has the rules that every change has to follow.
+part state_rules
+
 import time { Date }
 import server/saved_state { Tx }
 import server/store
@@ -112,89 +114,4 @@ pub fn State.pending(self) -> List<Waiting> {
   found.sort_by_int(waiting => waiting.filed.sequence)
   found.truncate(max_listed)
   found
-}
-
-// ## The rules
-
-pub State is saved_state.Stored {
-  // The routes refuse a bad call themselves. These rules are proved for all of them, so that one
-  // which forgets a check can't be released.
-  fn rules(before: State, after: State, edit tx: Tx) {
-    State { installers, roofs, claims_filed: _ } = after
-
-    // Spelled out, so that a slip in the routes' `is_desk` can't get past the proof.
-    by_desk = tx.user_id == "desk"
-
-    desk_certifies = installers.all_changes(before.installers, (_, _, _) => by_desk)
-    kept_desk_certifies = tx.keeps_rule("only the desk changes who is certified", desk_certifies)
-    proved require kept_desk_certifies
-
-    certified_register = roofs.all_changes(before.roofs, (_, old_roof, new_roof) => {
-      old_roof is not none
-        or (new_roof?.terms.installer == tx.user_id and before.installers.has(tx.user_id))
-    })
-
-    kept_certified_register =
-      tx.keeps_rule("only a certified installer registers a roof", certified_register)
-    proved require kept_certified_register
-
-    terms_stay = roofs.all_changes(before.roofs, (_, old_roof, new_roof) => {
-      old_roof is none or new_roof?.terms == old_roof?.terms
-    })
-
-    kept_terms_stay = tx.keeps_rule("a roof is never removed, and keeps its terms", terms_stay)
-    proved require kept_terms_stay
-
-    owner_transfers = all_edits(before, after, (was, now) => {
-      (now.owner == was.owner and now.transfers == was.transfers)
-        or (tx.user_id == was.owner and now.transfers == was.transfers + 1)
-    })
-
-    kept_owner_transfers =
-      tx.keeps_rule("only its owner transfers a roof, and each transfer counts", owner_transfers)
-    proved require kept_owner_transfers
-
-    owner_claims = all_edits(before, after, (was, now) => {
-      now.claims.size == was.claims.size
-        or (now.claims.size == was.claims.size + 1
-          and now.claims[was.claims.size].claimant == tx.user_id
-          and tx.user_id == was.owner
-          and was.transfers < 2)
-    })
-
-    kept_owner_claims =
-      tx.keeps_rule("only its owner claims on a roof, and not once it's void", owner_claims)
-    proved require kept_owner_claims
-
-    desk_decides = all_edits(before, after, (was, now) => {
-      was.claims.size <= now.claims.size and every i in 0..was.claims.size {
-        now.claims[i] == was.claims[i] or (by_desk and is_decision(was.claims[i], now.claims[i]))
-      }
-    })
-
-    kept_desk_decides =
-      tx.keeps_rule("a claim only changes when the desk decides it, once", desk_decides)
-    proved require kept_desk_decides
-
-    start_pending = roofs.all_changes(before.roofs, (_, old_roof, new_roof) => {
-      now = new_roof else return true
-      every i in (old_roof?.claims.size else 0)..now.claims.size {
-        now.claims[i].status == :pending
-      }
-    })
-
-    kept_start_pending = tx.keeps_rule("a new claim is pending", start_pending)
-    proved require kept_start_pending
-  }
-}
-
-// Tests each roof that a change edited, as it was and as it is now.
-fn all_edits(before: State, after: State, rule: fn(Roof, Roof) -> Bool) -> Bool {
-  after.roofs.all_changes(before.roofs, (_, old_roof, new_roof) => {
-    if old_roof is some(was) and new_roof is some(now) { rule(was, now) } else { true }
-  })
-}
-
-fn is_decision(was: Claim, now: Claim) -> Bool {
-  was.status == :pending and now == Claim { ..was, status: now.status, payout: now.payout }
 }
