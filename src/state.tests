@@ -131,6 +131,13 @@ test "only a certified installer registers a roof, and in their own name" {
     == (caller == "ann" and installer == "ann")
 }
 
+test "a new roof has no claims or transfers" {
+  var claimed = roof_of("ann", "bob"), moved = roof_of("ann", "bob")
+  _ = claimed.file(new_year, 1, sequence: 0)
+  moved.transfer("cat")
+  expect not allows(with_one_roof(), "ann", state => state.register("R-2", each(claimed, moved)))
+}
+
 test "a roof is never removed, and keeps its terms" {
   caller = each("ann", "bob", "desk")
   dearer = Roof(Terms { installer: "ann", price: 1_001, installed: new_year }, "bob")
@@ -143,6 +150,12 @@ test "only its owner transfers a roof, and each transfer counts" {
   expect allows(with_one_roof(), caller, state => _ = state.transfer("R-1", "cat"))
     == (caller == "bob")
   expect not allows(with_one_roof(), caller, state => state.roofs.put("R-1", roof_of("ann", "cat")))
+}
+
+test "a transfer is to someone else" {
+  var moved = roof_of("ann", "cat")
+  moved.transfer("bob")
+  expect not allows(with_one_roof(), "bob", state => state.roofs.put("R-1", moved))
 }
 
 test "only its owner claims on a roof, and no claim is removed" {

@@ -23,6 +23,14 @@ pub State is saved_state.Stored {
       tx.keeps_rule("only a certified installer registers a roof", certified_register)
     proved require kept_certified_register
 
+    start_fresh = roofs.all_changes(before.roofs, (_, old_roof, new_roof) => {
+      if old_roof is none and new_roof is some(now) { is_fresh(now) } else { true }
+    })
+
+    kept_start_fresh =
+      tx.keeps_rule("a new roof has no claims or transfers, and has paid nothing", start_fresh)
+    proved require kept_start_fresh
+
     terms_stay = roofs.all_changes(before.roofs, (_, old_roof, new_roof) => {
       old_roof is none or new_roof?.terms == old_roof?.terms
     })
@@ -32,11 +40,15 @@ pub State is saved_state.Stored {
 
     owner_transfers = all_edits(before, after, (was, now) => {
       (now.owner == was.owner and now.transfers == was.transfers)
-        or (tx.user_id == was.owner and now.transfers == was.transfers + 1)
+        or (tx.user_id == was.owner
+          and now.owner != was.owner
+          and now.transfers == was.transfers + 1)
     })
 
-    kept_owner_transfers =
-      tx.keeps_rule("only its owner transfers a roof, and each transfer counts", owner_transfers)
+    kept_owner_transfers = tx.keeps_rule(
+      "only its owner transfers a roof, to someone else, and each transfer counts",
+      owner_transfers,
+    )
     proved require kept_owner_transfers
 
     owner_claims = all_edits(before, after, (was, now) => {
@@ -78,6 +90,11 @@ fn all_edits(before: State, after: State, rule: fn(Roof, Roof) -> Bool) -> Bool 
   after.roofs.all_changes(before.roofs, (_, old_roof, new_roof) => {
     if old_roof is some(was) and new_roof is some(now) { rule(was, now) } else { true }
   })
+}
+
+// R2.
+fn is_fresh(roof: Roof) -> Bool {
+  roof.claims.is_empty() and roof.transfers == 0 and roof.paid == 0
 }
 
 fn is_decision(was: Claim, now: Claim) -> Bool {
