@@ -68,12 +68,13 @@ pub fn Roof.file(edit self, date: Date, cost: Cents, sequence: Int) -> Int {
       and @paid < @terms.price
       and old @claims.size < 100)
   claim if succeeds {
+    filed = @claims[result - 1]
     result == old @claims.size + 1
       and @claims.size == result
-      and @claims[result - 1].cost == cost
-      and @claims[result - 1].date == date
-      and @claims[result - 1].covered
-        == cost * (100 - 5 * coverage.age(@terms.installed, date)) / 100
+      and filed.cost == cost
+      and filed.date == date
+      and filed.percent == 100 - 5 * coverage.age(@terms.installed, date)
+      and filed.covered == cost * (100 - 5 * coverage.age(@terms.installed, date)) / 100
   }
 
   if date < @terms.installed { fail Refusal.malformed }

@@ -4,6 +4,7 @@ part state_rules
 import time { Date }
 import server/saved_state { Tx }
 import server/store
+import ./coverage
 import ./refusal { Refusal }
 import ./roof { Cents, Claim, Roof, Serial }
 

@@ -1,5 +1,5 @@
 import random
-import ./roof { Terms }
+import ./roof { Terms, forged }
 
 const new_year = Date { year: 2020, month: 1, day: 1 }
 
@@ -200,4 +200,33 @@ test "a claim only changes when the desk decides it, once" {
 test "a new claim is pending" {
   expect allows_step(with_one_roof(), "bob", with_claim(5))
   expect not allows_step(with_one_roof(), "bob", with_claim(5, each(true, false)))
+}
+
+// Says whether the caller may replace the claims on R-1 with these.
+fn allows_claims(before: State, caller: Str, claims: List<Claim>) -> Bool {
+  allows(before, caller, state => state.roofs.put("R-1", forged(state.roof("R-1"), claims)))
+}
+
+// Bob's claim for a repair of 1,001 cents, on the last day that R-1 is 4 years old.
+const at_80_percent = Claim {
+  sequence: 0,
+  claimant: "bob",
+  date: Date { year: 2024, month: 12, day: 31 },
+  cost: 1_001,
+  percent: 80,
+  covered: 800,
+}
+
+test "a new claim is covered at the rate for its date" {
+  expect allows_claims(with_one_roof(), "bob", [at_80_percent])
+  wrong = each(
+    Claim { ..at_80_percent, covered: 799 },
+    Claim { ..at_80_percent, covered: 801 },
+    Claim { ..at_80_percent, percent: 85 },
+    Claim { ..at_80_percent, percent: 75, covered: 750 },
+    Claim { ..at_80_percent, date: Date { ..new_year, year: 2025 } },
+    Claim { ..at_80_percent, date: Date { ..new_year, year: 2019 }, percent: 100, covered: 1_001 },
+  )
+
+  expect not allows_claims(with_one_roof(), "bob", [wrong])
 }

@@ -73,15 +73,13 @@ pub State is saved_state.Stored {
       tx.keeps_rule("a claim only changes when the desk decides it, once", desk_decides)
     proved require kept_desk_decides
 
-    start_pending = roofs.all_changes(before.roofs, (_, old_roof, new_roof) => {
-      now = new_roof else return true
-      every i in (old_roof?.claims.size else 0)..now.claims.size {
-        now.claims[i].status == :pending
-      }
-    })
-
+    start_pending = all_new_claims(before, after, (_, filed) => filed.status == :pending)
     kept_start_pending = tx.keeps_rule("a new claim is pending", start_pending)
     proved require kept_start_pending
+
+    rated = all_new_claims(before, after, (roof, filed) => is_rated(filed, roof.terms.installed))
+    kept_rated = tx.keeps_rule("a new claim is covered at the rate for its date", rated)
+    proved require kept_rated
   }
 }
 
@@ -92,9 +90,24 @@ fn all_edits(before: State, after: State, rule: fn(Roof, Roof) -> Bool) -> Bool 
   })
 }
 
+// Tests each claim that a change added, with its roof as it is now.
+fn all_new_claims(before: State, after: State, rule: fn(Roof, Claim) -> Bool) -> Bool {
+  after.roofs.all_changes(before.roofs, (_, old_roof, new_roof) => {
+    now = new_roof else return true
+    every i in (old_roof?.claims.size else 0)..now.claims.size { rule(now, now.claims[i]) }
+  })
+}
+
 // R2.
 fn is_fresh(roof: Roof) -> Bool {
   roof.claims.is_empty() and roof.transfers == 0 and roof.paid == 0
+}
+
+// R4. It's spelled out, so that it doesn't share a slip with the code that works out the amount.
+fn is_rated(filed: Claim, installed: Date) -> Bool {
+  installed <= filed.date
+    and filed.percent == max(0, 100 - 5 * coverage.age(installed, filed.date))
+    and filed.covered == filed.cost * filed.percent / 100
 }
 
 fn is_decision(was: Claim, now: Claim) -> Bool {
