@@ -105,6 +105,11 @@ pub fn Roof.decide(edit self, number: Int, approve: Bool) {
 
   claim if succeeds and not approve { @claims[number - 1].status == :denied }
 
+  // An owner is never paid less than they're covered for while some of the price is left.
+  claim if succeeds and approve and @paid < @terms.price {
+    @claims[number - 1].payout == @claims[number - 1].covered
+  }
+
   Claim { covered, status, .. } = @numbered(number)
   if approve {
     approval = coverage.approval(@terms.price, @paid, covered, status) else fail Refusal.decided

@@ -230,3 +230,18 @@ test "a new claim is covered at the rate for its date" {
 
   expect not allows_claims(with_one_roof(), "bob", [wrong])
 }
+
+fn approved(filed: Claim, payout: Int) -> Claim { Claim { ..filed, status: :approved, payout } }
+
+test "an approval pays what's covered, as far as the price goes" {
+  var before = with_claim(600)
+  (_, second) = before.file("R-1", new_year, 600)
+  first = copy before.roof("R-1").claims[0]
+  payout = each(0, 399, 400)
+  expect allows_claims(before, "desk", [approved(first, 600), second])
+  expect not allows_claims(before, "desk", [approved(first, payout), second])
+
+  _ = before.decide("R-1", 1, approve: true)  // This leaves 400 of the price.
+  expect allows_claims(before, "desk", [approved(first, 600), approved(second, payout)])
+    == (payout == 400)
+}

@@ -73,6 +73,17 @@ pub State is saved_state.Stored {
       tx.keeps_rule("a claim only changes when the desk decides it, once", desk_decides)
     proved require kept_desk_decides
 
+    pays_due = all_edits(before, after, (was, now) => {
+      every i in 0..min(was.claims.size, now.claims.size) {
+        not (was.claims[i].status == :pending and now.claims[i].status == :approved)
+          or now.claims[i].payout == min(was.claims[i].covered, was.terms.price - was.paid)
+      }
+    })
+
+    kept_pays_due =
+      tx.keeps_rule("an approval pays what's covered, as far as the price goes", pays_due)
+    proved require kept_pays_due
+
     start_pending = all_new_claims(before, after, (_, filed) => filed.status == :pending)
     kept_start_pending = tx.keeps_rule("a new claim is pending", start_pending)
     proved require kept_start_pending
