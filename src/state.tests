@@ -174,7 +174,7 @@ test "a void roof gets no new claim" {
     _ = claimed.transfer("R-1", owner)
   }
 
-  expect not allows(void, "bob", state => state.roofs.put("R-1", claimed.roof("R-1")))
+  expect not allows_step(void, "bob", claimed)
 }
 
 // Bob has claimed this cost on R-1, and the desk may have decided.
@@ -186,7 +186,10 @@ fn with_claim(cost: Cents, approve: Bool? = none) -> State {
 }
 
 fn allows_step(before: State, caller: Str, after: State) -> Bool {
-  allows(before, caller, state => state.roofs.put("R-1", after.roof("R-1")))
+  allows(before, caller, state => {
+    state.roofs.put("R-1", after.roof("R-1"))
+    state.claims_filed += 1
+  })
 }
 
 test "a claim only changes when the desk decides it, once" {
@@ -204,7 +207,10 @@ test "a new claim is pending" {
 
 // Says whether the caller may replace the claims on R-1 with these.
 fn allows_claims(before: State, caller: Str, claims: List<Claim>) -> Bool {
-  allows(before, caller, state => state.roofs.put("R-1", forged(state.roof("R-1"), claims)))
+  allows(before, caller, state => {
+    state.roofs.put("R-1", forged(state.roof("R-1"), claims))
+    state.claims_filed += 1
+  })
 }
 
 // Bob's claim for a repair of 1,001 cents, on the last day that R-1 is 4 years old.
@@ -244,4 +250,22 @@ test "an approval pays what's covered, as far as the price goes" {
   _ = before.decide("R-1", 1, approve: true)  // This leaves 400 of the price.
   expect allows_claims(before, "desk", [approved(first, 600), approved(second, payout)])
     == (payout == 400)
+}
+
+test "an expired or exhausted roof gets no new claim" {
+  expired = Claim { ..at_80_percent, date: Date { ..new_year, year: 2040 }, percent: 0, covered: 0 }
+  expect not allows_claims(with_one_roof(), "bob", [expired])
+
+  paid = each(999, 1_000)
+  before = with_claim(paid, approve: true)
+  claims = before.roof("R-1").claims + [Claim { ..at_80_percent, sequence: 1 }]
+  expect allows_claims(before, "bob", claims) == (paid == 999)
+}
+
+test "a new claim is queued behind all earlier ones" {
+  before = with_claim(5)
+  sequence = each(0, 1, 2)
+  claims = before.roof("R-1").claims + [Claim { ..at_80_percent, sequence }]
+  expect allows_claims(before, "bob", claims) == (sequence == 1)
+  expect not allows(before, "bob", state => state.claims_filed = 0)
 }

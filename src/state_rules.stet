@@ -5,7 +5,7 @@ pub State is saved_state.Stored {
   // The routes refuse a bad call themselves. These rules are proved for all of them, so that one
   // which forgets a check can't be released.
   fn rules(before: State, after: State, edit tx: Tx) {
-    State { installers, roofs, claims_filed: _ } = after
+    State { installers, roofs, claims_filed } = after
 
     // Spelled out, so that a slip in the routes' `is_desk` can't get past the proof.
     by_desk = tx.user_id == "desk"
@@ -91,6 +91,24 @@ pub State is saved_state.Stored {
     rated = all_new_claims(before, after, (roof, filed) => is_rated(filed, roof.terms.installed))
     kept_rated = tx.keeps_rule("a new claim is covered at the rate for its date", rated)
     proved require kept_rated
+
+    has_cover = all_new_claims(
+      before,
+      after,
+      (roof, filed) => filed.percent > 0 and roof.paid < roof.terms.price,
+    )
+    kept_has_cover = tx.keeps_rule("an expired or exhausted roof gets no new claim", has_cover)
+    proved require kept_has_cover
+
+    // The pending list is in the order of `sequence`.
+    queued_last = before.claims_filed <= claims_filed
+      and all_new_claims(
+        before,
+        after,
+        (_, filed) => before.claims_filed <= filed.sequence < claims_filed,
+      )
+    kept_queued_last = tx.keeps_rule("a new claim is queued behind all earlier ones", queued_last)
+    proved require kept_queued_last
   }
 }
 
