@@ -8,11 +8,20 @@ fn roof_of(installer: Str, owner: Str) -> Roof {
 }
 
 // ## The caps
+// Each is tested twice: a call past it is refused, and so is a change that skips that check.
+
+// Says whether the rules would let this roof's installer add it, with no check of the caps.
+fn allows_unchecked(state: State, roof: Roof) -> Bool {
+  var before = copy state
+  before.certify(roof.terms.installer)
+  allows(before, roof.terms.installer, after => after.roofs.insert("unchecked", roof))
+}
 
 test "at most 1,000 installers are certified at once" {
   var state = State {}
   for i in 0..1_000 { state.certify("installer-{i}") }
   expect state.certify("late") fails :limit
+  expect not allows(state, "desk", after => after.installers.put("late", Certificate {}))
 
   state.certify("installer-0")  // They already have their place.
   state.decertify("installer-1")
@@ -24,7 +33,9 @@ test "one caller registers at most 10,000 roofs" {
   var state = State {}
   for i in 0..10_000 { state.register("R-{i}", roof_of("ann", "owner-{i}")) }
   expect state.register("late", roof_of("ann", "bob")) fails :limit
+  expect not allows_unchecked(state, roof_of("ann", "bob"))
   expect state.register("R-0", roof_of("ann", "bob")) fails :duplicate
+  expect allows_unchecked(state, roof_of("cat", "ann"))
   state.register("late", roof_of("cat", "ann"))
 }
 
@@ -32,8 +43,14 @@ test "one caller owns at most 10,000 roofs" {
   var state = State {}
   for i in 0..10_000 { state.register("R-{i}", roof_of("installer-{i}", "bob")) }
   expect state.register("late", roof_of("ann", "bob")) fails :limit
+  expect not allows_unchecked(state, roof_of("ann", "bob"))
   state.register("late", roof_of("bob", "cat"))
   expect state.transfer("late", "bob") fails :limit
+  expect not allows(
+    state,
+    "cat",
+    after => _ = after.roofs.update("late", roof => roof.transfer("bob")),
+  )
   expect state.roof("late").owner == "cat"
 
   _ = state.transfer("R-0", "cat")  // This makes room for one.
@@ -52,6 +69,7 @@ test "there are at most 100,000 roofs" {
   }
 
   expect state.register("late", roof_of("ann", "bob")) fails :limit
+  expect not allows_unchecked(state, roof_of("ann", "bob"))
 }
 
 test "a roof has at most 100 claims" {
@@ -59,6 +77,8 @@ test "a roof has at most 100 claims" {
   for number in 1..=100 { expect state.file("R-1", new_year, 1_000).0 == number }
   _ = state.decide("R-1", 1, approve: false)  // A decided claim keeps its place.
   expect state.file("R-1", new_year, 1) fails :limit
+  one_more = Claim { ..at_80_percent, sequence: 100 }
+  expect not allows_claims(state, "bob", state.roof("R-1").claims + [one_more])
 
   _ = state.decide("R-1", 100, approve: true)
   expect state.file("R-1", new_year, 1) fails :exhausted

@@ -109,6 +109,37 @@ pub State is saved_state.Stored {
       )
     kept_queued_last = tx.keeps_rule("a new claim is queued behind all earlier ones", queued_last)
     proved require kept_queued_last
+
+    // The caps are spelled out too, so that a slip in a constant can't get past the proof.
+    totals_fit = installers.size() <= max(1_000, before.installers.size())
+      and roofs.size() <= max(100_000, before.roofs.size())
+    kept_totals_fit =
+      tx.keeps_rule("there are at most 1,000 installers and 100,000 roofs", totals_fit)
+    proved require kept_totals_fit
+
+    registered_fit = roofs.all_new_values(
+      before.roofs,
+      roof => roof.terms.installer,
+      name => roofs.count_by(it => it.installer, name) <= 10_000,
+    )
+
+    kept_registered_fit = tx.keeps_rule("nobody registers over 10,000 roofs", registered_fit)
+    proved require kept_registered_fit
+
+    owned_fit = roofs.all_new_values(
+      before.roofs,
+      roof => roof.owner,
+      name => roofs.count_by(it => it.owner, name) <= 10_000,
+    )
+
+    kept_owned_fit = tx.keeps_rule("nobody owns over 10,000 roofs", owned_fit)
+    proved require kept_owned_fit
+
+    // A new roof has none, by the rule above.
+    claims_fit =
+      all_edits(before, after, (was, now) => now.claims.size <= max(100, was.claims.size))
+    kept_claims_fit = tx.keeps_rule("a roof has at most 100 claims", claims_fit)
+    proved require kept_claims_fit
   }
 }
 
