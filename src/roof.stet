@@ -59,14 +59,17 @@ pub fn Roof.transfer(edit self, to: Str) {
   @transfers += 1
 }
 
+pub spec fn Roof.takes_claim(self, date: Date) -> Bool {
+  date >= @terms.installed
+    and @transfers < 2
+    and coverage.age(@terms.installed, date) < 20
+    and @paid < @terms.price
+    and @claims.size < 100
+}
+
 // R5. Files a claim for the current owner, and returns its number.
 pub fn Roof.file(edit self, date: Date, cost: Cents, sequence: Int) -> Int {
-  claim succeeds
-    == (date >= @terms.installed
-      and @transfers < 2
-      and coverage.age(@terms.installed, date) < 20
-      and @paid < @terms.price
-      and old @claims.size < 100)
+  claim succeeds == (old self).takes_claim(date)
   claim if succeeds {
     filed = @claims[result - 1]
     result == old @claims.size + 1
@@ -95,9 +98,13 @@ pub fn Roof.numbered(self, number: Int) -> read Claim {
   @claims[number - 1]
 }
 
+pub spec fn Roof.has_pending(self, number: Int) -> Bool {
+  1 <= number <= @claims.size and @claims[number - 1].status == :pending
+}
+
 // R6. A claim that's pending can be decided even after the roof is void.
 pub fn Roof.decide(edit self, number: Int, approve: Bool) {
-  claim succeeds == (1 <= number <= @claims.size and (old @claims)[number - 1].status == :pending)
+  claim succeeds == (old self).has_pending(number)
   claim if succeeds and approve {
     @claims[number - 1].status == :approved
       and @claims[number - 1].payout == min(@claims[number - 1].covered, @terms.price - old @paid)

@@ -4,7 +4,7 @@ part state_rules
 import time { Date }
 import server/saved_state { Tx }
 import server/store
-import ./coverage
+import ./coverage { Status }
 import ./refusal { Refusal }
 import ./roof { Cents, Claim, Roof, Serial }
 
@@ -48,18 +48,32 @@ RoofIndexes is store.Indexes<Text, Roof> {
 pub fn State.is_certified(self, name: Str) -> Bool { @installers.has(name) }
 
 pub fn State.certify(edit self, name: Str) {
+  claim succeeds == ((old @installers).has(name) or (old @installers).size() < 1_000)
+  claim if succeeds { @installers.has(name) }
+
   if @is_certified(name) { return }
   if @installers.size() >= max_installers { fail Refusal.limit }
   @installers.insert(name, Certificate {})
 }
 
-pub fn State.decertify(edit self, name: Str) { @installers.remove(name) }
+pub fn State.decertify(edit self, name: Str) {
+  claim not @installers.has(name)
+
+  @installers.remove(name)
+}
 
 // ## Roofs
 
 pub fn State.roof(self, serial: Str) -> Roof { @roofs.get(serial) else fail Refusal.not_found }
 
 pub fn State.register(edit self, serial: Serial, roof: Roof) {
+  claim succeeds
+    == (not (old @roofs).has(serial)
+      and (old @roofs).size() < 100_000
+      and (old @roofs).count_by(it => it.installer, roof.terms.installer) < 10_000
+      and (old @roofs).count_by(it => it.owner, roof.owner) < 10_000)
+  claim if succeeds { @roofs.row(serial) == roof }
+
   if @roofs.has(serial) { fail Refusal.duplicate }
   registered = @roofs.count_by(it => it.installer, roof.terms.installer)
   if @roofs.size() >= max_roofs or registered >= max_registered_by_one { fail Refusal.limit }
@@ -69,6 +83,13 @@ pub fn State.register(edit self, serial: Serial, roof: Roof) {
 
 // Returns the roof as it is afterward.
 pub fn State.transfer(edit self, serial: Str, to: Str) -> Roof {
+  claim succeeds
+    == ((old @roofs).row(serial) is some(was)
+      and to != was.owner
+      and was.transfers < 2
+      and (old @roofs).count_by(it => it.owner, to) < 10_000)
+  claim if succeeds { @roofs.row(serial) == result and result.owner == to }
+
   var roof = @roof(serial)
   roof.transfer(to)
   @check_room_to_own(to)
@@ -82,8 +103,23 @@ fn State.check_room_to_own(self, name: Str) {
 
 // ## Claims
 
+spec fn State.has_claim(self, serial: Str, number: Int, filed: Claim) -> Bool {
+  @roofs.row(serial) is some(roof)
+    and 1 <= number <= roof.claims.size
+    and roof.claims[number - 1] == filed
+}
+
 // Returns the new claim, after its number.
 pub fn State.file(edit self, serial: Str, date: Date, cost: Cents) -> (Int, Claim) {
+  claim succeeds == ((old @roofs).row(serial) is some(was) and was.takes_claim(date))
+  claim if succeeds {
+    (number, filed) = result
+    filed.date == date
+      and filed.cost == cost
+      and @has_claim(serial, number, filed)
+      and (old @roofs).row(serial)?.claims.size == number - 1
+  }
+
   var roof = @roof(serial)
   number = roof.file(date, cost, @claims_filed)
   @claims_filed += 1
@@ -93,6 +129,12 @@ pub fn State.file(edit self, serial: Str, date: Date, cost: Cents) -> (Int, Clai
 
 // Returns the claim as it is afterward.
 pub fn State.decide(edit self, serial: Str, number: Int, approve: Bool) -> Claim {
+  claim succeeds == ((old @roofs).row(serial) is some(was) and was.has_pending(number))
+  claim if succeeds {
+    result.status == (if approve { Status.approved } else { :denied })
+      and @has_claim(serial, number, result)
+  }
+
   var roof = @roof(serial)
   roof.decide(number, approve)
   @roofs.put(serial, roof)
