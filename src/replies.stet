@@ -2,6 +2,8 @@
 import json { Json }
 import time { Date }
 import ./coverage { Status }
+import ./people { is_desk }
+import ./refusal { Refusal }
 import ./roof { Claim, Roof }
 
 pub data InstallerReply is Json { name: Text, certified: Bool }
@@ -19,6 +21,8 @@ pub data RoofReply is Json {
 }
 
 pub fn RoofReply.new(serial: Str, roof: Roof) -> RoofReply {
+  claim result.shows(serial, roof)
+
   RoofReply {
     serial,
     installer: roof.terms.installer,
@@ -30,6 +34,33 @@ pub fn RoofReply.new(serial: Str, roof: Roof) -> RoofReply {
     void: roof.is_void(),
     claims: List.filled_by(roof.claims.size, i => ClaimReply(serial, i + 1, roof.claims[i])),
   }
+}
+
+spec fn RoofReply.shows(self, serial: Str, roof: Roof) -> Bool {
+  @serial == serial
+    and @installer == roof.terms.installer
+    and @owner == roof.owner
+    and @price == roof.terms.price
+    and @installed == roof.terms.installed
+    and @paid == roof.paid
+    and @transfers == roof.transfers
+    and @void == (roof.transfers == 2)
+    and @claims.size == roof.claims.size
+    and every i in 0..@claims.size { @claims[i].shows(serial, i + 1, roof.claims[i]) }
+}
+
+// Returns a roof's reply, if the viewer may see it.
+pub fn roof_for(viewer: Str, serial: Str, roof: Roof) -> RoofReply {
+  // Anyone else gets the same refusal whatever the roof holds, so that tells them nothing about it.
+  claim if viewer == "desk" or viewer == roof.terms.installer or viewer == roof.owner {
+    succeeds and result.shows(serial, roof)
+  } else {
+    fails Refusal.forbidden
+  }
+
+  may_see = is_desk(viewer) or viewer == roof.terms.installer or viewer == roof.owner
+  if not may_see { fail Refusal.forbidden }
+  RoofReply(serial, roof)
 }
 
 pub data ClaimReply is Json {
@@ -45,6 +76,8 @@ pub data ClaimReply is Json {
 }
 
 pub fn ClaimReply.new(serial: Str, number: Int, shown: Claim) -> ClaimReply {
+  claim result.shows(serial, number, shown)
+
   ClaimReply {
     serial,
     number,
@@ -56,6 +89,18 @@ pub fn ClaimReply.new(serial: Str, number: Int, shown: Claim) -> ClaimReply {
     status: shown.status,
     payout: shown.payout,
   }
+}
+
+spec fn ClaimReply.shows(self, serial: Str, number: Int, filed: Claim) -> Bool {
+  @serial == serial
+    and @number == number
+    and @claimant == filed.claimant
+    and @date == filed.date
+    and @cost == filed.cost
+    and @percent == filed.percent
+    and @covered == filed.covered
+    and @status == filed.status
+    and @payout == filed.payout
 }
 
 pub data PendingReply is Json { claims: List<ClaimReply> }

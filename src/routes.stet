@@ -62,13 +62,13 @@ fn show_roof(caller: Caller, request: Request, serial: Str) -> RoofReply {
     caller.id == "desk" or caller.id == result.installer or caller.id == result.owner
   }
 
-  roof = database.read(request, state => state.roof(serial)) catch Refusal(refusal) {
+  replies.roof_for(
+    caller.id,
+    serial,
+    database.read(request, state => state.roof(serial)),
+  ) catch Refusal(refusal) {
     fail refusal.to_error()
   }
-
-  may_see = is_desk(caller.id) or caller.id == roof.terms.installer or caller.id == roof.owner
-  if not may_see { fail Refusal.forbidden.to_error() }
-  RoofReply(serial, roof)
 }
 
 fn transfer_roof(caller: Caller, request: Request, serial: Str, body: Body) -> Response {

@@ -64,7 +64,15 @@ pub fn State.decertify(edit self, name: Str) {
 
 // ## Roofs
 
-pub fn State.roof(self, serial: Str) -> Roof { @roofs.get(serial) else fail Refusal.not_found }
+pub fn State.roof(self, serial: Str) -> Roof {
+  claim if @roofs.has(serial) {
+    succeeds and @roofs.row(serial) == result
+  } else {
+    fails Refusal.not_found
+  }
+
+  @roofs.get(serial) else fail Refusal.not_found
+}
 
 pub fn State.register(edit self, serial: Serial, roof: Roof) {
   claim succeeds

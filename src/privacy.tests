@@ -1,0 +1,50 @@
+// What a roof holds makes no difference to anyone but the desk, its installer and its owner. The
+// spec does let others learn that its serial is used, and how many claims it has (see NOTES.md).
+import server/scenarios { Reply, anonymous }
+import server/two_worlds
+import ./scenes { add_roof, certify, client, decide, file, roof_body, transfer, with_server }
+
+with scenarios
+
+type Secret = cost | decision | exhaustion | ownership | voiding
+
+// Takes one of two courses with Bob's roof, R-1. Each leaves it with one claim.
+fn take_course(secret: Secret, is_first: Bool) -> Reply {
+  filed = file("bob", "R-1", if secret == :cost and is_first { 999 } else { 1_000 })
+  match secret {
+    :cost => filed
+    :decision => if is_first { decide("R-1", 1, false) } else { filed }
+    :exhaustion => decide("R-1", 1, approve: is_first)
+    :ownership => transfer("bob", "R-1", if is_first { "ann" } else { "desk" })
+    :voiding => {
+      moved = transfer("bob", "R-1", "ann")
+      if is_first { transfer("ann", "R-1", "bob") } else { moved }
+    }
+  }
+}
+
+test "another installer and owner can't tell what became of a roof" {
+  secret = each(Secret.all)
+  two_worlds.run(with_server, worlds => {
+    cat = client("cat")
+    add_roof("R-1")
+    _ = certify("cat", true)
+    _ = cat.post("/roofs", roof_body("R-2", owner: "cat"))
+    _ = worlds.secretly_either(
+      owner: client("desk"),
+      outsiders: [cat, anonymous()],
+      () => take_course(secret, true),
+      () => take_course(secret, false),
+    )
+
+    // The handlers read their own bodies, so the test can't make these up.
+    _ = cat.post("/roofs", roof_body("R-1"))
+    _ = cat.post("/roofs/R-1/claims/1/decision", `{"approve":true}`)
+    for serial in ["R-1", "R-2"] {
+      for date in ["2019-01-01", "2021-01-01", "2041-01-01"] { _ = file("cat", serial, 5, date) }
+      for to in ["desk", "ann", "bob"] { _ = transfer("cat", serial, to) }
+    }
+
+    worlds.also_get(["/roofs/R-1"])
+  })
+}
