@@ -6,3 +6,5 @@ limits src/main.stet
   may edit ($DATA or data)
   // If an operator sets this, the store checks at startup that its data isn't older than a backup.
   may read $BACKUP_SENT
+  // So the rules on saved data are proved for every change.
+  nobody may use saved_state.Tx.skip_proof

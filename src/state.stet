@@ -35,6 +35,12 @@ pub data RoofIndexes {
 
 RoofIndexes is store.Indexes<Text, Roof> {
   fn add_keys(edit self, _serial: Text, roof: Roof) {
+    // The caps count roofs by these two indexes, and so do the rules that check the caps.
+    claim every name: Text {
+      @installer.has(name) == ((old @installer).has(name) or name == roof.terms.installer)
+        and @owner.has(name) == ((old @owner).has(name) or name == roof.owner)
+    }
+
     @installer.add(roof.terms.installer)
     @owner.add(roof.owner)
     if roof.claims.first_where(one => one.status == :pending) is some(first) {
@@ -151,12 +157,24 @@ pub fn State.decide(edit self, serial: Str, number: Int, approve: Bool) -> Claim
 
 pub data Waiting { serial: Text, number: Int, filed: Claim }
 
+spec fn State.is_waiting(self, one: Waiting) -> Bool {
+  one.filed.status == :pending and @has_claim(one.serial, one.number, one.filed)
+}
+
 // Returns the earliest pending claims, earliest first. The first n of those are all on the n roofs
 // that have waited longest, so the index needs only one entry for a roof, and not one for a claim.
 pub fn State.pending(self) -> List<Waiting> {
+  claim result.size <= 100
+  claim every one in result { @is_waiting(one) }
+  claim every i in 1..result.size { result[i - 1].filed.sequence <= result[i].filed.sequence }
+
   var found = List<Waiting>()
   for row in @roofs.all_by(it => it.first_pending).limit(max_listed) {
+    invariant every one in found { @is_waiting(one) }
+
     for index, filed in row.value().claims {
+      invariant every one in found { @is_waiting(one) }
+
       if filed.status != :pending { continue }
       found.push(Waiting { serial: row.key(), number: index + 1, filed })
     }
