@@ -1,0 +1,115 @@
+// Sends drawn requests to the real server and to the model, and compares every reply.
+import json
+import random { Rng }
+import server/scenarios { Reply, power_loss, start }
+import ./model { Action, Answer, Flaw, Model, Request, date_text }
+import ./scenes { client, with_server }
+
+with scenarios
+
+// There are few of each, so that requests often meet. Eve has no token.
+const people: List<Text> = ["desk", "ann", "ann", "bob", "bob", "cat", "cat", "eve"]
+const serials: List<Text> = ["R-1", "R-2", "r-1"]
+const amounts: List<Int> = [0, 1, 19, 600, 600, 1_001, 1_000_000_000, 1_000_000_001]
+const installations: List<Int> = [2020_02_29, 2020_03_01, 2019_12_31]
+const repairs: List<Int> = [2020_02_29, 2021_02_28, 2021_03_01, 2024_02_29, 2039_12_31, 2040_02_29]
+
+fn pick<T: Copy + Owned>(edit rng: Rng, choices: [T]) -> T { choices[rng.below(choices.size)] }
+
+// Most requests come from someone who may make them, or a run would seldom get far.
+fn draw(edit rng: Rng, model: Model) -> Request {
+  (serial, person, amount) =
+    (pick(edit rng, serials), pick(edit rng, people), pick(edit rng, amounts))
+  owner = model.roofs.get(serial)?.owner else "bob"
+  installer = model.certified.keys().first() else "ann"
+  number = rng.below(model.claims.count(one => one.serial == serial) + 1) + 1
+  is_yes = rng.below(4) > 0
+  var request = match rng.below(16) {
+    0 | 1 => Request { caller: "desk", action: :certify(person, is_yes) }
+    2..=4 => Request {
+      caller: installer,
+      action: :register(serial, person, amount, pick(edit rng, installations)),
+    }
+    5 => Request { caller: pick(edit rng, people), action: :show(serial) }
+    6 | 7 => Request { caller: owner, action: :transfer(serial, person) }
+    8..=11 => Request { caller: owner, action: :file(serial, pick(edit rng, repairs), amount) }
+    12..=14 => Request { caller: "desk", action: :decide(serial, number, is_yes) }
+    else => Request { caller: "desk", action: :list_pending }
+  }
+
+  if rng.below(8) == 0 { request.caller = pick(edit rng, people) }
+  if rng.below(12) == 0 { request.flaw = pick(edit rng, Flaw.all) }
+  request
+}
+
+fn send(request: Request) -> Reply {
+  fields = json.object()
+  (method, path, body) = match request.action {
+    :certify(name, certified) => ("PUT", "/installers/{name}", fields.put("certified", certified))
+    :register(serial, owner, price, installed) => (
+      "POST",
+      "/roofs",
+      fields
+        .put("serial", serial)
+        .put("owner", owner)
+        .put("price", price)
+        .put("installed", date_text(installed)),
+    )
+    :show(serial) => ("GET", "/roofs/{serial}", fields)
+    :transfer(serial, to) => ("POST", "/roofs/{serial}/transfers", fields.put("to", to))
+    :file(serial, date, cost) =>
+      ("POST", "/roofs/{serial}/claims", fields.put("date", date_text(date)).put("cost", cost))
+    :decide(serial, number, approve) =>
+      ("POST", "/roofs/{serial}/claims/{number}/decision", fields.put("approve", approve))
+    :list_pending => ("GET", "/pending", fields)
+  }
+
+  sent = match request.flaw {
+    none => body.finish()
+    some(:lacks_fields) => "\{}"
+    some(:not_an_object) => "[]"
+  }
+
+  client(request.caller).call(method, path, sent)
+}
+
+fn answer_to(request: Request) -> Answer {
+  reply = send(request)
+  Answer { status: reply.status(), body: reply.body }
+}
+
+fn expect_same_answer(edit model: Model, request: Request) {
+  expect (request, answer_to(request)) == (request, model.answer(request))
+}
+
+// The desk's reads, which between them show every roof and claim.
+fn inspection() -> List<Request> {
+  serials.map(serial => Request { caller: "desk", action: :show(serial) })
+    + [Request { caller: "desk", action: :list_pending }]
+}
+
+test "the server agrees with the model, through refusals and power failures" (seed: u64) {
+  set_time_limit(120s)
+  with_server(() => {
+    var model = Model {}, rng = random.new(seed)
+    for _ in 0..3 {
+      for _ in 0..40 { expect_same_answer(edit model, draw(edit rng, model)) }
+      power_loss()
+      start([])
+      for request in inspection() { expect_same_answer(edit model, request) }
+    }
+  })
+}
+
+test "the drawn requests reach every kind of reply but a cap's and a large body's" {
+  var replies = ""
+  for seed in 0..10 {
+    var model = Model {}, rng = random.new(u64(seed))
+    for _ in 0..120 { replies.add(model.answer(draw(edit rng, model)).body) }
+  }
+
+  words =
+    "unauthorized not_found forbidden missing malformed duplicate void expired exhausted decided"
+  for word in words.words() { expect replies.contains("\"error\":\"{word}\"") }
+  for status in ["pending", "approved", "denied"] { expect replies.contains(status) }
+}

@@ -1,0 +1,182 @@
+// A plain model of the server, written from SPEC.md. It shares no code with the program, and leaves
+// out the caps, which a short run can't reach.
+import json
+
+const names: List<Text> = ["desk", "ann", "bob", "cat"]
+
+// A date is its digits, such as 20200229.
+pub type Action =
+  | certify(Text, Bool)
+  | register(Text, Text, Int, Int)  // serial, owner, price, installed
+  | show(Text)
+  | transfer(Text, Text)
+  | file(Text, Int, Int)  // serial, date, cost
+  | decide(Text, Int, Bool)
+  | list_pending
+
+pub type Flaw = lacks_fields | not_an_object
+
+// If it has a flaw, that takes the place of the action's body.
+pub data Request { caller: Text, action: Action, flaw: Flaw? = none }
+
+pub data Answer { status: Int, body: Text }
+
+pub data PlainRoof { installer: Text, owner: Text, price: Int, installed: Int, transfers: Int = 0 }
+
+pub data PlainClaim {
+  serial: Text,
+  number: Int,
+  claimant: Text,
+  date: Int,
+  cost: Int,
+  percent: Int,
+  covered: Int,
+  status: Text = "pending",
+  payout: Int = 0,
+}
+
+pub data Model {
+  certified: Set<Text> = Set(),
+  roofs: Map<Text, PlainRoof> = Map(),
+  claims: List<PlainClaim> = [],  // for all roofs, in the order of filing
+}
+
+data Refused { status: Int, word: Text }
+
+fn refuse_if(is_wrong: Bool, status: Int, word: Str) {
+  if is_wrong { fail Refused { status, word } }
+}
+
+pub fn Model.answer(edit self, request: Request) -> Answer {
+  @carry_out(request) catch refused {
+    Answer { status: refused.status, body: json.object().put("error", refused.word).finish() }
+  }
+}
+
+fn Model.carry_out(edit self, request: Request) -> Answer {
+  caller = request.caller
+  refuse_if(not names.has(caller), 401, "unauthorized")
+  match request.action {
+    :certify(name, certified) => {
+      admit(request, caller == "desk", names.has(name))
+      if certified { _ = @certified.add(name) } else { _ = @certified.swap_remove(name) }
+      ok(json.object().put("name", name).put("certified", certified).finish())
+    }
+    :register(serial, owner, price, installed) => {
+      admit(request, @certified.has(caller), names.has(owner) and is_money(price))
+      refuse_if(@roofs.has(serial), 409, "duplicate")
+      @roofs[serial] = PlainRoof { installer: caller, owner, price, installed }
+      Answer { status: 201, body: @roof_json(serial) }
+    }
+    :show(serial) => {
+      roof = @roof(serial)
+      may_see = caller == "desk" or caller == roof.installer or caller == roof.owner
+      refuse_if(not may_see, 403, "forbidden")
+      ok(@roof_json(serial))
+    }
+    :transfer(serial, to) => {
+      roof = @roof(serial)
+      admit(request, caller == roof.owner, names.has(to) and to != roof.owner)
+      refuse_if(roof.transfers == 2, 409, "void")
+      @roofs[serial] = PlainRoof { ..roof, owner: to, transfers: roof.transfers + 1 }
+      ok(@roof_json(serial))
+    }
+    :file(serial, date, cost) => @file(request, serial, date, cost)
+    :decide(serial, number, approve) => @decide(request, serial, number, approve)
+    :list_pending => {
+      refuse_if(caller != "desk", 403, "forbidden")
+      pending = @claims.filter(one => one.status == "pending").first_items(100).map(claim_json)
+      ok("\{\"claims\":[{pending.join(",")}]}")
+    }
+  }
+}
+
+fn Model.file(edit self, request: Request, serial: Str, date: Int, cost: Int) -> Answer {
+  roof = @roof(serial)
+  admit(request, request.caller == roof.owner, date >= roof.installed and is_money(cost))
+  var percent = 100
+  for years in 1..=20 {
+    if anniversary(roof.installed, years) <= date { percent -= 5 }
+  }
+
+  refuse_if(roof.transfers == 2, 409, "void")
+  refuse_if(percent == 0, 409, "expired")
+  refuse_if(@paid(serial) == roof.price, 409, "exhausted")
+  number = @claims.count(one => one.serial == serial) + 1
+  covered = cost * percent / 100
+  filed = PlainClaim { serial, number, claimant: request.caller, date, cost, percent, covered }
+  @claims.push(filed)
+  Answer { status: 201, body: claim_json(filed) }
+}
+
+fn Model.decide(edit self, request: Request, serial: Str, number: Int, approve: Bool) -> Answer {
+  left = @roof(serial).price - @paid(serial)
+  edit filed = @claims.first_where(one => one.serial == serial and one.number == number)
+    else fail Refused { status: 404, word: "not_found" }
+  admit(request, request.caller == "desk", true)
+  refuse_if(filed.status != "pending", 409, "decided")
+  filed.status = if approve { "approved" } else { "denied" }
+  if approve { filed.payout = min(filed.covered, left) }
+  ok(claim_json(filed))
+}
+
+// The spec's failures 4 to 6.
+fn admit(request: Request, is_allowed: Bool, is_well_formed: Bool) {
+  refuse_if(not is_allowed, 403, "forbidden")
+  refuse_if(request.flaw is some(:lacks_fields), 400, "missing")
+  refuse_if(request.flaw is some(:not_an_object) or not is_well_formed, 400, "malformed")
+}
+
+fn Model.roof(self, serial: Str) -> PlainRoof {
+  @roofs.get(serial) else fail Refused { status: 404, word: "not_found" }
+}
+
+fn Model.paid(self, serial: Str) -> Int {
+  @claims.filter(one => one.serial == serial).sum(one => one.payout)
+}
+
+fn is_money(cents: Int) -> Bool { 1 <= cents <= 1_000_000_000 }
+
+fn anniversary(installed: Int, years: Int) -> Int {
+  year = installed / 10_000 + years
+  is_leap = year % 400 == 0 or (year % 4 == 0 and year % 100 != 0)
+  year * 10_000 + if installed % 10_000 == 229 and not is_leap { 301 } else { installed % 10_000 }
+}
+
+// ## The replies
+
+fn ok(take body: Text) -> Answer { Answer { status: 200, body } }
+
+pub fn date_text(date: Int) -> Text {
+  "{(date / 10_000).zero_pad(4)}-{(date / 100 % 100).zero_pad(2)}-{(date % 100).zero_pad(2)}"
+}
+
+fn Model.roof_json(self, serial: Str) -> Text {
+  roof = @roof(serial)
+  fields = json.object()
+    .put("serial", serial)
+    .put("installer", roof.installer)
+    .put("owner", roof.owner)
+    .put("price", roof.price)
+    .put("installed", date_text(roof.installed))
+    .put("paid", @paid(serial))
+    .put("transfers", roof.transfers)
+    .put("void", roof.transfers == 2)
+    .finish()
+  claims = @claims.filter(one => one.serial == serial).map(claim_json)
+  "{fields.trim_suffix("}")},\"claims\":[{claims.join(",")}]}"
+}
+
+fn claim_json(filed: PlainClaim) -> Text {
+  json.object()
+    .put("serial", filed.serial)
+    .put("number", filed.number)
+    .put("claimant", filed.claimant)
+    .put("date", date_text(filed.date))
+    .put("cost", filed.cost)
+    .put("percent", filed.percent)
+    .put("covered", filed.covered)
+    .put("status", filed.status)
+    .put("payout", filed.payout)
+    .finish()
+}
