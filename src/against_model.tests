@@ -1,6 +1,8 @@
 // Sends drawn requests to the real server and to the model, and compares every reply.
+import concurrency_check { Call, Timing }
 import json
 import random { Rng }
+import tasks
 import server/scenarios { Reply, power_loss, start }
 import ./model { Action, Answer, Flaw, Model, Request, date_text }
 import ./scenes { client, with_server }
@@ -112,4 +114,63 @@ test "the drawn requests reach every kind of reply but a cap's and a large body'
     "unauthorized not_found forbidden missing malformed duplicate void expired exhausted decided"
   for word in words.words() { expect replies.contains("\"error\":\"{word}\"") }
   for status in ["pending", "approved", "denied"] { expect replies.contains(status) }
+}
+
+// ## Simultaneous callers
+
+// Ann is certified, and Bob's roof has two claims that together come to more than its price.
+fn set_up() -> Model {
+  var model = Model {}
+  for request in [
+    Request { caller: "desk", action: :certify("ann", true) },
+    Request { caller: "ann", action: :register("R-1", "bob", 1_000, 2020_02_29) },
+    Request { caller: "bob", action: :file("R-1", 2020_02_29, 600) },
+    Request { caller: "bob", action: :file("R-1", 2020_02_29, 600) },
+  ] {
+    expect_same_answer(edit model, request)
+  }
+
+  model
+}
+
+fn record(request: Request) -> Call<Request, Answer> {
+  concurrency_check.call(request, Timing {}, answer_to)
+}
+
+// Each caller sends their requests in turn. Then the desk looks, and some order of all those calls
+// has to give the same replies in the model.
+fn expect_one_at_a_time(model: Model, callers: [List<Request>]) {
+  var calls = simulate(only: [], () => tasks.map(callers, requests => requests.map(record)))
+  calls.push(inspection().map(record))
+  merged = concurrency_check.merge(calls)
+  expect merged.all(call => call.result is not none)
+  expect concurrency_check.find_violation(
+    model,
+    merged,
+    (plain, call) => call.result == plain.answer(call.request),
+  ) is none
+}
+
+test "simultaneous callers get the replies of calls made one at a time" (seed: u64) {
+  set_time_limit(120s)
+  with_server(() => {
+    model = set_up()
+    var rng = random.new(seed)
+    expect_one_at_a_time(
+      model,
+      List.filled_by(4, _ => List.filled_by(5, _ => draw(edit rng, model))),
+    )
+  })
+}
+
+test "nobody registers a roof once their certification has been removed" {
+  with_server(() => {
+    expect_one_at_a_time(set_up(), [
+      [
+        Request { caller: "desk", action: :certify("ann", false) },
+        Request { caller: "desk", action: :show("R-2") },
+      ],
+      [Request { caller: "ann", action: :register("R-2", "bob", 1, 2020_02_29) }],
+    ])
+  })
 }

@@ -76,6 +76,20 @@ test "a serial is registered once, and claims get different numbers" {
   })
 }
 
+test "of several claims that race for a roof's last place, exactly one gets it" {
+  set_time_limit(120s)
+  with_server(() => {
+    add_roof("R-1")
+    for _ in 0..99 { _ = file("bob", "R-1", 1) }
+    replies = simulate(only: [], () => tasks.map_index(3, i => file("bob", "R-1", 10 + i)))
+    expect replies.map(outcome).sorted() == ["201", "409 limit", "409 limit"]
+
+    roof = shown("R-1")
+    expect roof.int_at("claims.size") == 100
+    expect replies.any(reply => reply.body == roof.json_at("claims.99"))
+  })
+}
+
 // ## Failures
 
 test "every kind of change survives a kill or a power failure" {
