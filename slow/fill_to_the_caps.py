@@ -3,7 +3,7 @@
 
     PROGRAM=tmp/main PORT=8080 slow/fill_to_the_caps.py [ROOFS]
 
-ROOFS of the 100,000 roofs get all 100 of their claims. The default is 1,000.
+ROOFS of the 100,000 roofs get all 100 of their claims. The default is 1,000, and the most is 99,999.
 """
 import os
 import sys
@@ -13,10 +13,9 @@ from contextlib import contextmanager
 from multiprocessing import Pool
 
 sys.path.insert(0, os.path.join(os.path.dirname(os.path.abspath(__file__)), "..", "test", "lib"))
-from desk import Client, roof, start
+from desk import LIMIT, Client, race_for_last_place, roof, start
 
 NAMES = ["desk"] + [f"user-{i}" for i in range(1_001)]
-LIMIT = (409, {"error": "limit"})
 WORKERS = 16
 
 
@@ -71,7 +70,11 @@ def fill(full_roofs):
         assert Client().call("user-10", "POST", "/roofs", roof("late", "user-0")) == LIMIT
         transfers = f"/roofs/{serial_of(0)}/transfers"
         assert Client().call("user-0", "POST", transfers, {"to": "user-1"}) == LIMIT
-        in_parallel(register, range(20_000, 100_000))
+        in_parallel(register, range(20_000, 99_999))
+
+    # Each racer has room of their own, so only the cap on all roofs stops them.
+    racers = NAMES[-17:-1]
+    race_for_last_place([(name, "POST", "/roofs", roof(name, name)) for name in racers])
     assert Client().call("user-10", "POST", "/roofs", roof("late", "user-10")) == LIMIT
 
     with timed(f"{full_roofs * 100:,} claims"):

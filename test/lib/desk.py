@@ -3,9 +3,12 @@ import http.client
 import json
 import os
 import subprocess
+import threading
 import time
+from concurrent.futures import ThreadPoolExecutor
 
 PORT = int(os.environ["PORT"])
+LIMIT = (409, {"error": "limit"})
 
 
 def token(name):
@@ -53,3 +56,31 @@ class Client:
 
 def roof(serial, owner, price=1_000_000_000):
     return {"serial": serial, "owner": owner, "price": price, "installed": "2020-02-29"}
+
+
+def send_all(calls):
+    """Makes calls that have to succeed, over several connections. Each is `Client.must`'s arguments."""
+    def send(share):
+        client = Client()
+        for call in share:
+            client.must(*call)
+
+    with ThreadPoolExecutor(8) as pool:
+        list(pool.map(send, [calls[i::8] for i in range(8)]))
+
+
+def race_for_last_place(calls):
+    """Makes the calls at once, and returns the index of the one that wins. The rest must get `limit`."""
+    all_connected = threading.Barrier(len(calls))
+
+    def race(call):
+        client = Client()
+        client.connection.connect()
+        all_connected.wait(60)
+        return client.call(*call)
+
+    with ThreadPoolExecutor(len(calls)) as pool:
+        replies = list(pool.map(race, calls))
+    winners = [i for i, reply in enumerate(replies) if reply != LIMIT]
+    assert len(winners) == 1 and replies[winners[0]][0] in (200, 201), replies
+    return winners[0]

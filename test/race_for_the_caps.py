@@ -1,0 +1,87 @@
+#!/usr/bin/env python3
+"""Has callers race for the last place under the built server's caps.
+
+The cap of 100,000 roofs takes minutes to reach, so that race is in slow/fill_to_the_caps.py.
+"""
+import os
+import sys
+
+sys.path.insert(0, os.path.join(os.path.dirname(os.path.abspath(__file__)), "lib"))
+from desk import Client, race_for_last_place, roof, send_all, start
+
+RACERS = [f"racer-{i}" for i in range(16)]
+OTHERS = [f"user-{i}" for i in range(997)]
+
+
+def certify(name, certified=True):
+    return "desk", "PUT", f"/installers/{name}", {"certified": certified}
+
+
+def register(installer, serial, owner):
+    return installer, "POST", "/roofs", roof(serial, owner)
+
+
+def transfer(owner, serial, to):
+    return owner, "POST", f"/roofs/{serial}/transfers", {"to": to}
+
+
+def owner_of(serial):
+    """Returns None if there's no such roof."""
+    status, shown = Client().call("desk", "GET", f"/roofs/{serial}")
+    assert status in (200, 404), (status, shown)
+    return shown.get("owner")
+
+
+def only(winner, value, otherwise):
+    return [value if i == winner else otherwise for i in range(len(RACERS))]
+
+
+def race_to_be_certified():
+    send_all([certify(name) for name in ["ann", "cat"] + OTHERS])
+    for _ in range(10):
+        winner = race_for_last_place([certify(name) for name in RACERS])
+
+        # An empty registration is `missing` for a certified installer, and otherwise `forbidden`.
+        assert [Client().call(name, "POST", "/roofs", {})[0] for name in RACERS] == only(winner, 400, 403)
+        send_all([certify(RACERS[winner], False)])
+
+
+def race_to_register():
+    """Leaves Ann with 10,000 registered roofs, of which Bob owns 9,999."""
+    send_all([register("ann", f"R-{i}", "bob") for i in range(9_999)])
+    winner = race_for_last_place([register("ann", name, name) for name in RACERS])
+    assert [owner_of(name) for name in RACERS] == only(winner, RACERS[winner], None)
+
+
+def race_to_give_bob_a_roof():
+    """Registrations and transfers compete for the same place."""
+    for turn in range(10):
+        serials = [f"gift-{turn}-{i}" for i in range(len(RACERS))]
+        send_all([register("cat", serial, "cat") for serial in serials[::2]])
+        owners = [owner_of(serial) for serial in serials]
+        winner = race_for_last_place([
+            transfer("cat", serial, "bob") if owner else register("cat", serial, "bob")
+            for serial, owner in zip(serials, owners)
+        ])
+
+        owners[winner] = "bob"
+        assert [owner_of(serial) for serial in serials] == owners
+        send_all([transfer("bob", serials[winner], "cat")])
+
+
+def race_to_claim():
+    for serial in ["R-0", "R-1", "R-2"]:
+        claim = ("bob", "POST", f"/roofs/{serial}/claims", {"date": "2020-03-01", "cost": 1})
+        send_all([claim] * 99)
+        race_for_last_place([claim] * len(RACERS))
+        assert len(Client().must("bob", "GET", f"/roofs/{serial}")["claims"]) == 100
+
+
+server = start(["desk", "ann", "bob", "cat"] + RACERS + OTHERS, ".")
+try:
+    race_to_be_certified()
+    race_to_register()
+    race_to_give_bob_a_roof()
+    race_to_claim()
+finally:
+    server.kill()
