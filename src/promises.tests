@@ -136,3 +136,24 @@ test "whatever fails, an acknowledged change is kept, and a retried approval pay
     expect shown("R-1").int_at("paid") == 300 and sum_of_payouts(shown("R-1")) == 300
   })
 }
+
+test "whatever fails, an acknowledged registration or change of certification is kept" {
+  set_time_limit(120s)
+  with_server(() => {
+    _ = certify("ann", true)
+    (added, removed, given) = simulate(() => {
+      (client("ann").post("/roofs", roof_body("R-1")), certify("ann", false), certify("cat", true))
+    })
+
+    power_loss()
+    start([])
+    if added.end is :status(201) { expect shown("R-1").body == added.body }
+    if removed.end is :status(200) {
+      expect outcome(client("ann").post("/roofs", roof_body("R-2"))) == "403 forbidden"
+    }
+
+    if given.end is :status(200) {
+      expect outcome(client("cat").post("/roofs", roof_body("R-3"))) == "201"
+    }
+  })
+}
