@@ -173,8 +173,6 @@ pub fn State.pending(self) -> List<Waiting> {
     invariant every one in found { @is_waiting(one) }
 
     for index, filed in row.value().claims {
-      invariant every one in found { @is_waiting(one) }
-
       if filed.status != :pending { continue }
       found.push(Waiting { serial: row.key(), number: index + 1, filed })
     }

@@ -135,7 +135,7 @@ pub State is saved_state.Stored {
     kept_owned_fit = tx.keeps_rule("nobody owns over 10,000 roofs", owned_fit)
     proved require kept_owned_fit
 
-    // A new roof has none, by the rule above.
+    // `start_fresh` covers a new roof.
     claims_fit =
       all_edits(before, after, (was, now) => now.claims.size <= max(100, was.claims.size))
     kept_claims_fit = tx.keeps_rule("a roof has at most 100 claims", claims_fit)
