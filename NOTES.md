@@ -6,17 +6,24 @@
   others can fill a person's 10,000 for good.
 - **May the desk decide its own claim?** Nothing bars the desk from being certified or from owning a
   roof, so it may.
+- **May an outsider count a roof's claims?** The spec puts `not_found` ahead of `forbidden`, for a
+  claim as for a roof. So anyone with a token can learn that a serial is used, and can count its
+  claims by trying to decide each number. The server follows the spec.
 - **Is the year 0000 real?** RFC 3339 allows it, so it's accepted, as a leap year.
 
 ## What must always hold
-1. A roof never pays out more than its installed price, and `paid` is the sum of its payouts.
+1. A roof never pays out more than its installed price, and `paid` is the sum of its payouts. An
+   approval pays all that's covered, as far as the price goes.
 2. A claim is covered at exactly the rate for the roof's age on the claim's date, and never for more
    than the repair cost.
 3. A claim is decided once, by the desk, and the decision never changes.
-4. Only a certified installer registers a roof, and only its owner transfers it or claims on it.
+4. Only a certified installer registers a roof, and only its owner transfers it or claims on it. A
+   roof starts with no claims or transfers.
 5. A warranty survives one transfer. After the second, it takes no new claim and no transfer.
-6. Only the desk, the installer and the current owner can see a roof.
+6. Only the desk, the installer and the current owner can see a roof. Others can only learn that it
+   exists, and how many claims it has.
 7. What the server has acknowledged is never lost, and a refused call changes nothing.
+8. No cap is ever passed, even when callers race for the last place.
 
 ## Other rules that a user would notice
 - If a body repeats a field, the last value counts. A body that begins with a byte-order mark, or

@@ -22,27 +22,57 @@ restarted in under a second. That suggests about 1.3 GB for the 10 million claim
 allow, so give such a desk 3 GB.
 
 ## What's proved
+**The arithmetic** (src/coverage.stet, src/roof.stet)
 - **P1.** For any nonnegative age and cost, the covered amount is exactly R4's, and never above the
-  cost. A roof's age is R3's count of anniversaries. (src/coverage.stet)
+  cost. A roof's age is R3's count of anniversaries.
 - **P2.** Approval is allowed exactly when a claim is pending. It gives R6's payout, and a new `paid`
-  that's the old one plus the payout, and never above the price. (src/coverage.stet)
+  that's the old one plus the payout, and never above the price.
 - A roof's `paid` is always the sum of its payouts, and at most its price. Only an approved claim has
-  a payout, and that's never more than its cost. (src/roof.stet)
-- A roof accepts a transfer, a claim or a decision exactly when R5 to R7 and its cap of 100 claims
-  allow, and works out the covered amount and the payout as P1 and P2 say. (src/roof.stet)
-- Whichever route saves it: only the desk changes who is certified, only a certified installer
-  registers a roof, and only its owner transfers it or claims on it, and neither after the second
-  transfer. A claim starts as pending, and only changes when the desk decides it, once. No roof or
-  claim is removed, and a roof's installer, price and date never change. (src/state_rules.stet)
-- `GET /roofs/{serial}` succeeds for nobody but the desk, the installer and the owner, and
-  `GET /pending` for nobody but the desk. (src/routes.stet)
+  a payout, and that's never more than its cost. An approval pays less than is covered only if it
+  leaves nothing of the price.
 
-The proofs take the server library's word for who is calling and for what the store does.
+**What's saved, whichever route saves it** (src/state_rules.stet). These are checked at every change
+as well, and no change may skip their proofs.
+- Only the desk changes who is certified, and only a certified installer registers a roof.
+- A new roof has no claims or transfers, and has paid nothing. No roof or claim is removed, and a
+  roof's installer, price and date never change.
+- Only its owner transfers a roof or claims on it, and neither after the second transfer. A transfer
+  is to someone else, and always counts.
+- A new claim is pending, is dated no earlier than the installation, has R4's percent and covered
+  amount for its date, and is queued behind all earlier claims. An expired or exhausted roof gets
+  none.
+- A claim only changes when the desk decides it, once. An approval pays exactly R6's payout.
+- No change goes past any of the five caps.
+
+**A valid change isn't refused** (src/state.stet, src/roof.stet). Once a handler has accepted the
+caller and read the body, certifying, registering, transferring, filing and deciding succeed exactly
+when R2, R5 to R7 and the caps allow. They store the roof, owner, date, cost or decision that the
+handler passed. The handlers' own refusals are only tested.
+
+**What's shown** (src/routes.stet, src/replies.stet, src/state.stet)
+- `GET /roofs/{serial}` succeeds for nobody but the desk, the installer and the owner, and
+  `GET /pending` for nobody but the desk.
+- Given a roof, the function that makes its reply shows those three its exact fields and claims. It
+  gives anyone else the same `forbidden`, whatever the roof holds.
+- The pending list has at most 100 claims. Each is a stored claim that's pending, and they're in the
+  queue's order. That it has the earliest ones, once each, is only tested.
+
+The proofs take the server library's word for who is calling and for what the store does, including
+its counts by an index. The rules judge each change, and don't go back over rows that are already
+saved.
 
 ## What's only tested
 - **P3** and **P4:** simultaneous callers, kills, power failures and a failing disk, in simulation
-  (src/promises.tests), and a kill of the built program under load (test/kill_under_load.py).
-- Reading a request, passing its values to the proved functions, and writing the reply.
-- Which error word a refusal gets, their order, and that a refused call changes nothing.
-- Which claims are in the pending list, and their order.
-- The caps on installers and roofs. slow/fill_to_the_caps.py also reaches them on the built program.
+  (src/promises.tests), and a kill of the built program under load (test/kill_under_load.py). Drawn
+  races have to give the replies of calls that are made one at a time (src/against_model.tests).
+- That exactly one caller wins a race for the last place under a cap, and the rest get `limit`.
+  test/race_for_the_caps.py tries four caps on the built program. The cap of 100,000 roofs is raced
+  in slow/fill_to_the_caps.py, which has to be run by hand.
+- Reading a request, passing its values to the proved functions, and writing the reply as JSON. Which
+  error word a refusal gets, their order, and that a refused call changes nothing. These have
+  examples, and replies to drawn requests are compared with a plain model of the spec
+  (src/model.tests), which leaves out the caps and the limit on a body.
+- That no route tells an outsider a roof's owner, its claims' costs and decisions, or whether it's
+  void or exhausted (src/privacy.tests). The spec does let them learn that a serial is used, and how
+  many claims it has (NOTES.md). How long a reply takes isn't tested.
+- That each rule on saved data refuses a bad change (src/state.tests).
