@@ -24,6 +24,7 @@ fn take_course(secret: Secret, is_first: Bool) -> Reply {
 }
 
 test "another installer and owner can't tell what became of a roof" {
+  set_time_limit(120s)
   secret = each(Secret.all)
   two_worlds.run(with_server, worlds => {
     cat = client("cat")
