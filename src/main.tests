@@ -47,6 +47,14 @@ test "a very long path gets the spec's refusals" {
   })
 }
 
+test "a claim is filed though it comes with a browser's origin and cookie" {
+  with_server(() => {
+    add_roof("R-1")
+    bob = client("bob").with_header("origin", "http://portal.example").with_header("cookie", "a=b")
+    expect outcome(bob.post("/roofs/R-1/claims", `{"date":"2021-01-01","cost":5}`, :text)) == "201"
+  })
+}
+
 test "a failure that the spec doesn't list still has a word, and changes nothing" {
   with_server(() => {
     add_roof("R-1")
