@@ -1,7 +1,7 @@
 // What holds for the server as a whole.
 import json
-import server/scenarios { Reply, anonymous, kill, set_disk_fault, start }
-import ./scenes { add_roof, client, file, outcome, with_server }
+import server/scenarios { BodyType, Reply, TestClient, anonymous, kill, set_disk_fault, start }
+import ./scenes { add_roof, client, file, outcome, token_of, with_server }
 
 with scenarios
 
@@ -52,6 +52,48 @@ test "a claim is filed though it comes with a browser's origin and cookie" {
     add_roof("R-1")
     bob = client("bob").with_header("origin", "http://portal.example").with_header("cookie", "a=b")
     expect outcome(bob.post("/roofs/R-1/claims", `{"date":"2021-01-01","cost":5}`, :text)) == "201"
+  })
+}
+
+// Returns the caller with each mix of the headers by which a browser says where a call came from.
+fn in_each_browser(caller: TestClient) -> List<TestClient> {
+  var mixes: List<TestClient> = [caller]
+  for (name, values) in [
+    ("origin", "http://portal.example null"),
+    ("sec-fetch-site", "same-origin same-site cross-site"),
+    ("cookie", "token={token_of("desk")}"),
+  ] {
+    mixes += mixes.flat_map(mix => values.words().map(value => mix.with_header(name, value)))
+  }
+
+  mixes
+}
+
+test "only the bearer token says who may call, whatever a browser adds" {
+  set_time_limit(120s)
+  body_type = each(BodyType.json, :text, :form)
+  with_server(() => {
+    add_roof("R-1")
+    _ = file("bob", "R-1", 5)
+    for (name, method, path, wanted) in [
+      ("desk", "PUT", "/installers/ann", "400 missing"),
+      ("ann", "POST", "/roofs", "400 missing"),
+      ("bob", "GET", "/roofs/R-1", "200"),
+      ("bob", "POST", "/roofs/R-1/transfers", "400 missing"),
+      ("bob", "POST", "/roofs/R-1/claims", "400 missing"),
+      ("desk", "POST", "/roofs/R-1/claims/1/decision", "400 missing"),
+      ("bob", "POST", "/roofs/R-1/claims/1/decision", "403 forbidden"),
+      ("desk", "GET", "/pending", "200"),
+      ("desk", "POST", "/nowhere", "404 not_found"),
+    ] {
+      for caller in in_each_browser(client(name)) {
+        expect outcome(caller.call(method, path, `{}`, body_type)) == wanted
+      }
+
+      for stranger in [anonymous(), client("eve")].flat_map(in_each_browser) {
+        expect outcome(stranger.call(method, path, `{}`, body_type)) == "401 unauthorized"
+      }
+    }
   })
 }
 

@@ -8,7 +8,7 @@ pub fn with_server(scene: fn()) {
   scenarios.run(main.main, settings: ["TOKENS={tokens.join(",")}"], scene)
 }
 
-fn token_of(name: Str) -> Text { "token-of-{name.percent_encode()}-for-tests" }
+pub fn token_of(name: Str) -> Text { "token-of-{name.percent_encode()}-for-tests" }
 
 pub fn client(name: Str) -> TestClient {
   as_user(name).with_header("authorization", "Bearer {token_of(name)}")
