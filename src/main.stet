@@ -8,6 +8,7 @@ import system
 import server/auth
 import server/config
 import server/http
+import server/origins
 import server/saved_state
 import ./refusal { Refusal }
 import ./routes
@@ -35,8 +36,13 @@ fn main() {
   port = settings.port("PORT") else 8080
   tokens = config.tokens_from_env("TOKENS")
 
-  // A path may be as long as a request's head, so that a long serial gets the spec's refusals.
-  http_config = http.Config { max_body, max_path_bytes: 32_768 }
+  http_config = http.Config {
+    max_body,
+    // A path may be as long as a request's head, so that a long serial gets the spec's refusals.
+    max_path_bytes: 32_768,
+    // No page can forge a call: only a bearer token signs anyone in, and a browser never adds one.
+    cross_site_writes: origins.allow_cross_site_writes(),
+  }
 
   // Check the settings first, since opening the data may upgrade it, and that can't be undone.
   http_config.validate(host)
