@@ -1,7 +1,7 @@
 // Each route's replies, and the order of its refusals.
 import server/scenarios
 import ./scenes {
-  add_roof, certify, client, decide, file, outcome, roof_body, transfer, with_server,
+  add_roof, certify, client, decide, file, outcome, roof_body, transfer, with_people, with_server,
 }
 
 with scenarios
@@ -13,6 +13,10 @@ test "the desk gives and removes certification" {
     expect certify("bob", false).body == `{"name":"bob","certified":false}`
     expect certify("a/b é", true).text_at("name") == "a/b é"
   })
+}
+
+test "a name that looks like a relative path can be certified" {
+  with_people(["desk", ".."], () => { expect outcome(certify("..", true)) == "200" })
 }
 
 test "certifying is refused as forbidden, then missing, then malformed" {

@@ -3,8 +3,10 @@ import json
 import server/scenarios { Reply, TestClient, as_user }
 import ./main
 
-pub fn with_server(scene: fn()) {
-  tokens = ["desk", "ann", "bob", "cat", "a/b é"].map(name => "{name}:{token_of(name)}")
+pub fn with_server(scene: fn()) { with_people(["desk", "ann", "bob", "cat", "a/b é"], scene) }
+
+pub fn with_people(names: List<Text>, scene: fn()) {
+  tokens = names.map(name => "{name}:{token_of(name)}")
   scenarios.run(main.main, settings: ["TOKENS={tokens.join(",")}"], scene)
 }
 
