@@ -19,6 +19,34 @@ test "a name that looks like a relative path can be certified" {
   with_people(["desk", ".."], () => { expect outcome(certify("..", true)) == "200" })
 }
 
+// Names of one or two of the parts that can have a meaning in a path. It leaves out those with a
+// dot beside a separator, which the server library won't route (see NOTES.md).
+fn odd_names() -> List<Text> {
+  var names = Set<Text>()
+  for special in [".", `/ \ ;`] {
+    parts = "{special} a é % %2e ? # * + @".words().list()
+    for first in parts {
+      names.add(first)
+      for second in parts { names.add(first + second) }
+    }
+  }
+
+  names.keys()
+}
+
+test "odd names are certified, register and lose certification as plain ones do" {
+  names = odd_names()
+  with_people(names + ["desk"], () => {
+    for index, name in names {
+      roof = roof_body("R-{index}", owner: name)
+      expect (name, outcome(certify(name, true))) == (name, "200")
+      expect client(name).post("/roofs", roof).text_at("installer") == name
+      expect certify(name, false).text_at("name") == name
+      expect outcome(client(name).post("/roofs", roof)) == "403 forbidden"
+    }
+  })
+}
+
 test "certifying is refused as forbidden, then missing, then malformed" {
   with_server(() => {
     expect outcome(client("ann").put("/installers/eve", `{}`)) == "403 forbidden"
