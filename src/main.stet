@@ -40,6 +40,8 @@ fn main() {
     max_body,
     // A path may be as long as a request's head, so that a long serial gets the spec's refusals.
     max_path_bytes: 32_768,
+    // An installer's name may be "." or "..". No path here names a file.
+    dot_segments: http.allow_dot_segments(),
     // No page can forge a call: only a bearer token signs anyone in, and a browser never adds one.
     cross_site_writes: origins.allow_cross_site_writes(),
   }
