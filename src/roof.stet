@@ -102,9 +102,15 @@ pub spec fn Roof.has_pending(self, number: Int) -> Bool {
   1 <= number <= @claims.size and @claims[number - 1].status == :pending
 }
 
+pub spec fn Roof.keeps_other_claims(self, was: Roof, number: Int) -> Bool {
+  @claims.size == was.claims.size
+    and every i in 0..@claims.size { i + 1 == number or @claims[i] == was.claims[i] }
+}
+
 // R6. A claim that's pending can be decided even after the roof is void.
 pub fn Roof.decide(edit self, number: Int, approve: Bool) {
   claim succeeds == (old self).has_pending(number)
+  claim @keeps_other_claims(old self, number)
   claim if succeeds and approve {
     @claims[number - 1].status == :approved
       and @claims[number - 1].payout == min(@claims[number - 1].covered, @terms.price - old @paid)

@@ -51,11 +51,16 @@ RoofIndexes is store.Indexes<Text, Roof> {
 
 // ## Installers
 
+spec fn State.only_installer_changed(self, was: State, name: Str) -> Bool {
+  @installers.differs_only_at(was.installers, name) and identical(@roofs, was.roofs)
+}
+
 pub fn State.is_certified(self, name: Str) -> Bool { @installers.has(name) }
 
 pub fn State.certify(edit self, name: Str) {
   claim succeeds == ((old @installers).has(name) or (old @installers).size() < 1_000)
   claim if succeeds { @installers.has(name) }
+  claim @only_installer_changed(old self, name)
 
   if @is_certified(name) { return }
   if @installers.size() >= max_installers { fail Refusal.limit }
@@ -64,11 +69,16 @@ pub fn State.certify(edit self, name: Str) {
 
 pub fn State.decertify(edit self, name: Str) {
   claim not @installers.has(name)
+  claim @only_installer_changed(old self, name)
 
   @installers.remove(name)
 }
 
 // ## Roofs
+
+spec fn State.only_roof_changed(self, was: State, serial: Str) -> Bool {
+  @roofs.differs_only_at(was.roofs, serial) and identical(@installers, was.installers)
+}
 
 pub fn State.roof(self, serial: Str) -> Roof {
   claim if @roofs.has(serial) {
@@ -87,6 +97,7 @@ pub fn State.register(edit self, serial: Serial, roof: Roof) {
       and (old @roofs).count_by(it => it.installer, roof.terms.installer) < 10_000
       and (old @roofs).count_by(it => it.owner, roof.owner) < 10_000)
   claim if succeeds { @roofs.row(serial) == roof }
+  claim @only_roof_changed(old self, serial)
 
   if @roofs.has(serial) { fail Refusal.duplicate }
   registered = @roofs.count_by(it => it.installer, roof.terms.installer)
@@ -103,6 +114,7 @@ pub fn State.transfer(edit self, serial: Str, to: Str) -> Roof {
       and was.transfers < 2
       and (old @roofs).count_by(it => it.owner, to) < 10_000)
   claim if succeeds { @roofs.row(serial) == result and result.owner == to }
+  claim @only_roof_changed(old self, serial)
 
   var roof = @roof(serial)
   roof.transfer(to)
@@ -126,6 +138,7 @@ spec fn State.has_claim(self, serial: Str, number: Int, filed: Claim) -> Bool {
 // Returns the new claim, after its number.
 pub fn State.file(edit self, serial: Str, date: Date, cost: Cents) -> (Int, Claim) {
   claim succeeds == ((old @roofs).row(serial) is some(was) and was.takes_claim(date))
+  claim @only_roof_changed(old self, serial)
   claim if succeeds {
     (number, filed) = result
     filed.date == date
@@ -144,9 +157,14 @@ pub fn State.file(edit self, serial: Str, date: Date, cost: Cents) -> (Int, Clai
 // Returns the claim as it is afterward.
 pub fn State.decide(edit self, serial: Str, number: Int, approve: Bool) -> Claim {
   claim succeeds == ((old @roofs).row(serial) is some(was) and was.has_pending(number))
+  claim @only_roof_changed(old self, serial)
   claim if succeeds {
     result.status == (if approve { Status.approved } else { :denied })
       and @has_claim(serial, number, result)
+  }
+
+  claim if (old @roofs).row(serial) is some(was) {
+    @roofs.row(serial) is some(now) and now.keeps_other_claims(was, number)
   }
 
   var roof = @roof(serial)
