@@ -102,6 +102,15 @@ pub spec fn Roof.has_pending(self, number: Int) -> Bool {
   1 <= number <= @claims.size and @claims[number - 1].status == :pending
 }
 
+// Whether this is the sequence of its first pending claim.
+pub spec fn Roof.has_waited_since(self, sequence: Int) -> Bool {
+  any i in 0..@claims.size {
+    @claims[i].sequence == sequence
+      and @claims[i].status == :pending
+      and every earlier in 0..i { @claims[earlier].status != :pending }
+  }
+}
+
 pub spec fn Roof.keeps_other_claims(self, was: Roof, number: Int) -> Bool {
   @claims.size == was.claims.size
     and every i in 0..@claims.size { i + 1 == number or @claims[i] == was.claims[i] }

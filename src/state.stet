@@ -41,6 +41,12 @@ RoofIndexes is store.Indexes<Text, Roof> {
         and @owner.has(name) == ((old @owner).has(name) or name == roof.owner)
     }
 
+    // The pending list finds roofs by this one, so a wrong key would hide a claim from the desk.
+    claim every sequence: Int {
+      @first_pending.has(sequence)
+        == ((old @first_pending).has(sequence) or roof.has_waited_since(sequence))
+    }
+
     @installer.add(roof.terms.installer)
     @owner.add(roof.owner)
     if roof.claims.first_where(one => one.status == :pending) is some(first) {
