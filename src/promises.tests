@@ -157,3 +157,25 @@ test "whatever fails, an acknowledged registration or change of certification is
     }
   })
 }
+
+test "whatever fails, a claim refused as full isn't kept, and one reported as decided stays so" {
+  set_time_limit(120s)
+  with_server(() => {
+    add_roof("R-1")
+    _ = file("bob", "R-1", 5)
+    (filed, decisions) = simulate(
+      () => tasks.all(
+        () => file("bob", "R-1", 5),
+        () => tasks.map_index(2, i => decide("R-1", 1, i == 0)),
+      )
+    )
+
+    if each(true, false) { kill() } else { power_loss() }
+    start([])
+    roof = shown("R-1")
+    if filed.end is :status(507) { expect roof.int_at("claims.size") == 1 }
+    if decisions.any(reply => reply.end is :status(409)) {
+      expect roof.text_at("claims.0.status") != "pending"
+    }
+  })
+}
