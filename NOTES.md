@@ -10,9 +10,9 @@
   claim as for a roof. So anyone with a token can learn that a serial is used, and can count its
   claims by trying to decide each number. The server follows the spec.
 - **Which names may TOKENS hold?** The spec doesn't say. The server won't start with one that's over
-  255 bytes, has a space at either end, or has a control character, a double quote or a brace. One in
-  which `/`, `\` or `;` sets off a `.` or `..`, such as `a/../b`, can't be certified, since the server
-  library won't route its path.
+  255 bytes, has a space at either end, or has a control character, a double quote or a brace. One with
+  both a slash and a lone `.` or `..`, such as `a/../b`, can't be certified, since the server library
+  won't route its path.
 - **Is the year 0000 real?** RFC 3339 allows it, so it's accepted, as a leap year.
 
 ## What must always hold
@@ -33,8 +33,8 @@
 - If a body repeats a field, the last value counts. A body that begins with a byte-order mark, or
   isn't UTF-8, is `malformed`. Its content type isn't looked at.
 - HEAD is an unknown method. A path is `not_found` if it has a final slash, can't be decoded, has a
-  control character or a segment that begins with an unescaped `;`, or writes a claim's number in
-  another way, such as `01`. A query is ignored.
+  control character, or writes a claim's number in another way, such as `01`. A name's `;` may be
+  `not_found` too, unless it's sent as `%3B`. A query is ignored.
 - An `idempotency-key` header is ignored, so a claim that's sent again is a new claim.
 - Certifying someone who is certified already succeeds, even at the cap of 1,000.
 - A claim whose covered amount rounds down to 0 is still filed. Decided claims count toward a roof's

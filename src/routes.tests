@@ -20,10 +20,10 @@ test "a name that looks like a relative path can be certified" {
 }
 
 // Names of one or two of the parts that can have a meaning in a path. It leaves out those with a
-// dot beside a separator, which the server library won't route (see NOTES.md).
+// dot beside a slash, which the server library won't route (see NOTES.md).
 fn odd_names() -> List<Text> {
   var names = Set<Text>()
-  for special in [".", `/ \ ;`] {
+  for special in [`. \ ;`, `/ \ ;`] {
     parts = "{special} a é % %2e ? # * + @".words().list()
     for first in parts {
       names.add(first)
