@@ -4,6 +4,19 @@
 - **Does a void roof count toward its owner's 10,000?** It does here, since it still has an owner. It
   can't be transferred and is never removed, and nobody is asked before they're given a roof, so
   others can fill a person's 10,000 for good.
+- **Do decided claims count toward a roof's 100?** They do here. So a seller can use all 100 on claims
+  that are denied, and the buyer gets a warranty that isn't void or exhausted but takes no claim.
+  Counting only pending claims would mend that, but a roof could then grow without limit.
+- **How should a claim be retried?** The spec says that errors change nothing, but after a 5xx other
+  than 507, or a lost reply, the change may have been saved. Repeats are separate claims, so a retry
+  could get one repair paid twice. A caller has to look at the roof first. Honoring an
+  `idempotency-key` would be safer, and would need an exception to R5.
+- **May the desk decertify someone who has left TOKENS?** The spec makes their name `malformed`, so
+  it can't. They keep one of the 1,000 places, and whoever is next given that name gets their
+  certification and their roofs.
+- **Should guessing at tokens be limited?** It is here, though the spec has only 401. After 30 wrong
+  tokens under 16 bytes from one public address in `x-forwarded-for`, that address gets 429 for any
+  token so short, even a right one. Longer tokens are never limited.
 - **May the desk decide its own claim?** Nothing bars the desk from being certified or from owning a
   roof, so it may.
 - **May an outsider count a roof's claims?** The spec puts `not_found` ahead of `forbidden`, for a
@@ -35,14 +48,12 @@
 - HEAD is an unknown method. A path is `not_found` if it has a final slash, can't be decoded, has a
   control character, or writes a claim's number in another way, such as `01`. A name's `;` may be
   `not_found` too, unless it's sent as `%3B`. A query is ignored.
+- Only the bearer token says who is calling. Cookies and a browser's `origin` are ignored.
 - An `idempotency-key` header is ignored, so a claim that's sent again is a new claim.
 - Certifying someone who is certified already succeeds, even at the cap of 1,000.
-- A claim whose covered amount rounds down to 0 is still filed. Decided claims count toward a roof's
-  100.
-- The server reads TOKENS when it starts. Someone who is taken out keeps their roofs and their
-  certification, and the desk can only remove that while their name is in TOKENS.
+- A claim whose covered amount rounds down to 0 is still filed.
+- The server reads TOKENS when it starts.
 - A failure that the spec doesn't list keeps its HTTP status, and its word is `full` (507),
   `unavailable` (503), `internal` (another 5xx) or `refused` (a 4xx, as for headers over 32 KB).
-  After a 5xx other than 507, the change may have been saved.
 - PORT is 8080 and DATA is `data` if they aren't set. The server library prints `ready` and the port
   on standard output, and reads its own optional settings, such as STET_MEMORY and BACKUP_SENT.
