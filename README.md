@@ -17,9 +17,9 @@ In another shell, certify Ann, register Bob's roof, claim a repair and approve i
     call b-token POST /roofs/R-1/claims '{"date":"2025-02-28","cost":1001}'
     call d-token POST /roofs/R-1/claims/1/decision '{"approve":true}'
 
-The data is held in memory too. With 100,000 roofs and 2 million claims, the server took 280 MB and
-restarted in under a second. That suggests about 1.3 GB for the 10 million claims that the caps
-allow, so give such a desk 3 GB.
+The data is held in memory too. With the 100,000 roofs and 10 million claims that the caps allow, and
+names of 6 bytes, the server took 1.3 GB and restarted in under 4 seconds. Give such a desk 3 GB.
+Each claim holds its claimant's name, so allow 20 MB more for each further byte in a typical name.
 
 ## What's proved
 **The arithmetic** (src/coverage.stet, src/roof.stet)
@@ -47,15 +47,17 @@ as well, and no change may skip their proofs.
 **A valid change isn't refused** (src/state.stet, src/roof.stet). Once a handler has accepted the
 caller and read the body, certifying, registering, transferring, filing and deciding succeed exactly
 when R2, R5 to R7 and the caps allow. They store the roof, owner, date, cost or decision that the
-handler passed. The handlers' own refusals are only tested.
+handler passed. They change no other installer or roof, and a decision changes no other claim. The
+handlers' own refusals are only tested, and a full disk or memory can still refuse a valid change.
 
 **What's shown** (src/routes.stet, src/replies.stet, src/state.stet)
 - `GET /roofs/{serial}` succeeds for nobody but the desk, the installer and the owner, and
   `GET /pending` for nobody but the desk.
-- Given a roof, the function that makes its reply shows those three its exact fields and claims. It
-  gives anyone else the same `forbidden`, whatever the roof holds.
+- Those three are shown the roof's exact fields and claims, and anyone else gets the same `forbidden`,
+  whatever it holds. That the route looks up the roof that was asked for is only tested.
 - The pending list has at most 100 claims. Each is a stored claim that's pending, and they're in the
-  queue's order. That it has the earliest ones, once each, is only tested.
+  order of filing. An empty list would meet that too: that it has the earliest ones, once each, is
+  only tested.
 
 The proofs take the server library's word for who is calling and for what the store does, including
 its counts by an index. The rules judge each change, and don't go back over rows that are already
@@ -75,4 +77,6 @@ saved.
 - That no route tells an outsider a roof's owner, its claims' costs and decisions, or whether it's
   void or exhausted (src/privacy.tests). The spec does let them learn that a serial is used, and how
   many claims it has (NOTES.md). How long a reply takes isn't tested.
+- That a browser's cookies and origin neither let a stranger in nor keep a caller out
+  (src/main.tests).
 - That each rule on saved data refuses a bad change (src/state.tests).
