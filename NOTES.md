@@ -14,6 +14,10 @@
 - **May the desk decertify someone who has left TOKENS?** The spec makes their name `malformed`, so
   it can't. They keep one of the 1,000 places, and whoever is next given that name gets their
   certification and their roofs.
+- **Should a POST that looks forged be refused, even with a good token?** The spec has no such
+  failure, but one is `unauthorized` if it has a cookie, comes from another site's page and isn't
+  labelled `application/json`. That's the server library's check. Nobody signs in by cookie, so it
+  could safely be off, but `Config.cross_site_writes` needs server/origins, which isn't in this kit.
 - **Should guessing at tokens be limited?** It is here, though the spec has only 401. After 30 wrong
   tokens under 16 bytes from one public address in `x-forwarded-for`, that address gets 429 for any
   token so short, even a right one. Longer tokens are never limited.
@@ -44,11 +48,10 @@
 
 ## Other rules that a user would notice
 - If a body repeats a field, the last value counts. A body that begins with a byte-order mark, or
-  isn't UTF-8, is `malformed`. Its content type isn't looked at.
+  isn't UTF-8, is `malformed`. It's read as JSON whatever its content type.
 - HEAD is an unknown method. A path is `not_found` if it has a final slash, can't be decoded, has a
   control character, or writes a claim's number in another way, such as `01`. A name's `;` may be
   `not_found` too, unless it's sent as `%3B`. A query is ignored.
-- Only the bearer token says who is calling. Cookies and a browser's `origin` are ignored.
 - An `idempotency-key` header is ignored, so a claim that's sent again is a new claim.
 - Certifying someone who is certified already succeeds, even at the cap of 1,000.
 - A claim whose covered amount rounds down to 0 is still filed.

@@ -77,6 +77,6 @@ saved.
 - That no route tells an outsider a roof's owner, its claims' costs and decisions, or whether it's
   void or exhausted (src/privacy.tests). The spec does let them learn that a serial is used, and how
   many claims it has (NOTES.md). How long a reply takes isn't tested.
-- That a browser's cookies and origin neither let a stranger in nor keep a caller out
-  (src/main.tests).
+- That a browser's cookies and origin don't let a stranger in, or keep out a call that's labelled as
+  JSON (src/main.tests).
 - That each rule on saved data refuses a bad change (src/state.tests).

@@ -8,7 +8,6 @@ import system
 import server/auth
 import server/config
 import server/http
-import server/origins
 import server/saved_state
 import ./refusal { Refusal }
 import ./routes
@@ -42,8 +41,6 @@ fn main() {
     max_path_bytes: 32_768,
     // An installer's name may be "." or "..". No path here names a file.
     dot_segments: http.allow_dot_segments(),
-    // No page can forge a call: only a bearer token signs anyone in, and a browser never adds one.
-    cross_site_writes: origins.allow_cross_site_writes(),
   }
 
   // Check the settings first, since opening the data may upgrade it, and that can't be undone.

@@ -47,11 +47,13 @@ test "a very long path gets the spec's refusals" {
   })
 }
 
-test "a claim is filed though it comes with a browser's origin and cookie" {
+test "a claim with another site's origin and a cookie has to be labelled as JSON" {
   with_server(() => {
     add_roof("R-1")
     bob = client("bob").with_header("origin", "http://portal.example").with_header("cookie", "a=b")
-    expect outcome(bob.post("/roofs/R-1/claims", `{"date":"2021-01-01","cost":5}`, :text)) == "201"
+    body = `{"date":"2021-01-01","cost":5}`
+    expect outcome(bob.post("/roofs/R-1/claims", body, :text)) == "401 unauthorized"
+    expect bob.post("/roofs/R-1/claims", body, :json).int_at("number") == 1
   })
 }
 
@@ -69,7 +71,19 @@ fn in_each_browser(caller: TestClient) -> List<TestClient> {
   mixes
 }
 
-test "only the bearer token says who may call, whatever a browser adds" {
+// The server library refuses these even with a good token (see NOTES.md).
+fn looks_forged(caller: TestClient, method: Str, body_type: BodyType) -> Bool {
+  headers = Map.of_pairs(caller.headers)
+  is_from_elsewhere = if headers.get("sec-fetch-site") is some(site) {
+    site != "same-origin"
+  } else {
+    headers.has("origin")
+  }
+
+  method == "POST" and body_type != :json and headers.has("cookie") and is_from_elsewhere
+}
+
+test "a browser's headers change no reply, except to a signed-in call that looks forged" {
   set_time_limit(120s)
   body_type = each(BodyType.json, :text, :form)
   with_server(() => {
@@ -87,7 +101,8 @@ test "only the bearer token says who may call, whatever a browser adds" {
       ("desk", "POST", "/nowhere", "404 not_found"),
     ] {
       for caller in in_each_browser(client(name)) {
-        expect outcome(caller.call(method, path, `{}`, body_type)) == wanted
+        expect outcome(caller.call(method, path, `{}`, body_type))
+          == if looks_forged(caller, method, body_type) { "401 unauthorized" } else { wanted }
       }
 
       for stranger in [anonymous(), client("eve")].flat_map(in_each_browser) {

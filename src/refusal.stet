@@ -31,7 +31,8 @@ pub fn respond(_request: Request, failure: error.Error) -> Response {
 fn in_spec_terms(failure: error.Error) -> Refusal? {
   by_library = http.refusal_of(failure) else return Refusal.from_name(failure.client_code())
   match by_library {
-    :not_signed_in => :unauthorized
+    // The library signs nobody in for a call that another site's page may have forged.
+    :not_signed_in | :cross_site => :unauthorized
     :too_large => :too_large
     :no_route | :wrong_method | :bad_path | :bad_param => :not_found
     :malformed if failure.status == 400 => :malformed
