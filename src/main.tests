@@ -1,7 +1,7 @@
 // What holds for the server as a whole.
 import json
 import server/scenarios { BodyType, Reply, TestClient, anonymous, kill, set_disk_fault, start }
-import ./scenes { add_roof, client, file, outcome, token_of, with_server }
+import ./scenes { add_roof, certify, client, file, outcome, token_of, with_server }
 
 with scenarios
 
@@ -203,6 +203,58 @@ test "the owner's examples" {
       client("bob").post("/roofs/R-1/claims", `{"date":"2025-04-01","cost":500}`),
       409,
       `{"error":"void"}`,
+    )
+  })
+}
+
+test "the owner's examples of references" {
+  with_server(() => {
+    _ = certify("ann", true)
+    (bob, cat, claims) = (client("bob"), client("cat"), "/roofs/R-2/claims")
+    expect_reply(
+      client("ann")
+        .post("/roofs", `{"serial":"R-2","owner":"bob","price":500000,"installed":"2021-06-15"}`),
+      201,
+      `{"serial":"R-2","owner":"bob","paid":0,"claims":[]}`,
+    )
+
+    expect_reply(
+      bob.post(claims, `{"date":"2024-06-15","cost":10001,"reference":"INV-7"}`),
+      201,
+      `{"number":1,"claimant":"bob","reference":"INV-7","percent":85,"covered":8500,"status":"pending"}`,
+    )
+
+    kill()
+    start([])
+
+    expect_reply(
+      bob.post(claims, `{"date":"2041-06-15","cost":500,"reference":"INV-7"}`),
+      409,
+      `{"error":"duplicate"}`,
+    )
+
+    expect_reply(
+      bob.post(claims, `{"date":"2024-06-15","cost":10001,"reference":null}`),
+      400,
+      `{"error":"malformed"}`,
+    )
+
+    expect_reply(
+      bob.post(claims, `{"date":"2024-06-15","cost":10001}`),
+      201,
+      `{"number":2,"claimant":"bob","reference":null,"covered":8500,"status":"pending"}`,
+    )
+
+    expect_reply(
+      bob.post("/roofs/R-2/transfers", `{"to":"cat"}`),
+      200,
+      `{"owner":"cat","transfers":1,"void":false}`,
+    )
+
+    expect_reply(
+      cat.post(claims, `{"date":"2025-06-15","cost":20000,"reference":"INV-7"}`),
+      201,
+      `{"number":3,"claimant":"cat","reference":"INV-7","percent":80,"covered":16000,"status":"pending"}`,
     )
   })
 }

@@ -158,6 +158,16 @@ test "repeats are separate claims, even under one idempotency key" {
   })
 }
 
+test "a repair that's sent twice with one reference is paid once" {
+  with_server(() => {
+    add_roof("R-1")
+    sent = List.filled_by(2, _ => outcome(file("bob", "R-1", 300, reference: "INV-7")))
+    for number in 1..=2 { _ = decide("R-1", number, true) }
+    expect client("bob").get("/roofs/R-1").int_at("paid") == 300
+    expect sent == ["201", "409 duplicate"]
+  })
+}
+
 test "a claim may be dated from the installation until the 20th anniversary" {
   with_server(() => {
     add_roof("R-1")

@@ -48,9 +48,16 @@ pub fn transfer(caller: Str, serial: Str, to: Str) -> Reply {
   client(caller).post("/roofs/{serial}/transfers", json.object().put("to", to).finish())
 }
 
-pub fn file(caller: Str, serial: Str, cost: Int, date: Str = "2020-03-01") -> Reply {
-  body = json.object().put("date", date).put("cost", cost).finish()
-  client(caller).post("/roofs/{serial}/claims", body)
+pub fn file(
+  caller: Str,
+  serial: Str,
+  cost: Int,
+  date: Str = "2020-03-01",
+  reference: Str? = none,
+) -> Reply {
+  var body = json.object().put("date", date).put("cost", cost)
+  if reference is some(given) { body = body.put("reference", given) }
+  client(caller).post("/roofs/{serial}/claims", body.finish())
 }
 
 pub fn decide(serial: Str, number: Int, approve: Bool) -> Reply {
