@@ -15,6 +15,7 @@ const serials: List<Text> = ["R-1", "R-2", "r-1"]
 const amounts: List<Int> = [0, 1, 19, 600, 600, 1_001, 1_000_000_000, 1_000_000_001]
 const installations: List<Int> = [2020_02_29, 2020_03_01, 2019_12_31]
 const repairs: List<Int> = [2020_02_29, 2021_02_28, 2021_03_01, 2024_02_29, 2039_12_31, 2040_02_29]
+const references: List<Text?> = [none, none, none, "INV-7", "INV-7", "INV-7", "inv-7", "INV 7"]
 
 fn pick<T: Copy + Owned>(edit rng: Rng, choices: [T]) -> T { choices[rng.below(choices.size)] }
 
@@ -34,7 +35,10 @@ fn draw(edit rng: Rng, model: Model) -> Request {
     }
     5 => Request { caller: pick(edit rng, people), action: :show(serial) }
     6 | 7 => Request { caller: owner, action: :transfer(serial, person) }
-    8..=11 => Request { caller: owner, action: :file(serial, pick(edit rng, repairs), amount) }
+    8..=11 => Request {
+      caller: owner,
+      action: :file(serial, pick(edit rng, repairs), amount, pick(edit rng, references)),
+    }
     12..=14 => Request { caller: "desk", action: :decide(serial, number, is_yes) }
     else => Request { caller: "desk", action: :list_pending }
   }
@@ -59,8 +63,11 @@ fn send(request: Request) -> Reply {
     )
     :show(serial) => ("GET", "/roofs/{serial}", fields)
     :transfer(serial, to) => ("POST", "/roofs/{serial}/transfers", fields.put("to", to))
-    :file(serial, date, cost) =>
-      ("POST", "/roofs/{serial}/claims", fields.put("date", date_text(date)).put("cost", cost))
+    :file(serial, date, cost, reference) => {
+      var repair = fields.put("date", date_text(date)).put("cost", cost)
+      if reference is some(given) { repair = repair.put("reference", given) }
+      ("POST", "/roofs/{serial}/claims", repair)
+    }
     :decide(serial, number, approve) =>
       ("POST", "/roofs/{serial}/claims/{number}/decision", fields.put("approve", approve))
     :list_pending => ("GET", "/pending", fields)
@@ -124,8 +131,8 @@ fn set_up() -> Model {
   for request in [
     Request { caller: "desk", action: :certify("ann", true) },
     Request { caller: "ann", action: :register("R-1", "bob", 1_000, 2020_02_29) },
-    Request { caller: "bob", action: :file("R-1", 2020_02_29, 600) },
-    Request { caller: "bob", action: :file("R-1", 2020_02_29, 600) },
+    Request { caller: "bob", action: :file("R-1", 2020_02_29, 600, none) },
+    Request { caller: "bob", action: :file("R-1", 2020_02_29, 600, none) },
   ] {
     expect_same_answer(edit model, request)
   }

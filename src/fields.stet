@@ -5,7 +5,7 @@ import time { Date }
 import ./refusal { Refusal }
 import ./roof { Cents, Serial }
 
-// A JSON object that has all of its route's fields.
+// A JSON object that has all the fields that its route requires.
 pub type Fields { doc: json.Doc }
 
 // RFC 8259 lets an object repeat a name, and an ignored field may be nested to any depth.
@@ -21,6 +21,9 @@ pub fn Fields.new(body: [u8], names: [Str]) -> Fields {
   if names.any(name => doc.root().get(name) is none) { fail Refusal.missing }
   Fields { doc }
 }
+
+// A field that's null counts as sent.
+pub fn Fields.has(self, name: Str) -> Bool { @doc.root().get(name) is not none }
 
 pub fn Fields.bool(self, name: Str) -> Bool { @doc.at(name).as_bool() else fail Refusal.malformed }
 pub fn Fields.text(self, name: Str) -> Str { @doc.at(name).as_text() else fail Refusal.malformed }

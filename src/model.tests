@@ -10,7 +10,7 @@ pub type Action =
   | register(Text, Text, Int, Int)  // serial, owner, price, installed
   | show(Text)
   | transfer(Text, Text)
-  | file(Text, Int, Int)  // serial, date, cost
+  | file(Text, Int, Int, Text?)  // serial, date, cost, reference
   | decide(Text, Int, Bool)
   | list_pending
 
@@ -27,6 +27,7 @@ pub data PlainClaim {
   serial: Text,
   number: Int,
   claimant: Text,
+  reference: Text?,
   date: Int,
   cost: Int,
   percent: Int,
@@ -81,7 +82,7 @@ fn Model.carry_out(edit self, request: Request) -> Answer {
       @roofs[serial] = PlainRoof { ..roof, owner: to, transfers: roof.transfers + 1 }
       ok(@roof_json(serial))
     }
-    :file(serial, date, cost) => @file(request, serial, date, cost)
+    :file(serial, date, cost, reference) => @file(request, serial, date, cost, reference)
     :decide(serial, number, approve) => @decide(request, serial, number, approve)
     :list_pending => {
       refuse_if(caller != "desk", 403, "forbidden")
@@ -91,9 +92,22 @@ fn Model.carry_out(edit self, request: Request) -> Answer {
   }
 }
 
-fn Model.file(edit self, request: Request, serial: Str, date: Int, cost: Int) -> Answer {
+fn Model.file(
+  edit self,
+  request: Request,
+  serial: Str,
+  date: Int,
+  cost: Int,
+  reference: Text?,
+) -> Answer {
   roof = @roof(serial)
-  admit(request, request.caller == roof.owner, date >= roof.installed and is_money(cost))
+  claimant = request.caller
+  is_reference_ok = if reference is some(given) { has_serial_form(given) } else { true }
+  admit(
+    request,
+    claimant == roof.owner,
+    date >= roof.installed and is_money(cost) and is_reference_ok,
+  )
   var percent = 100
   for years in 1..=20 {
     if anniversary(roof.installed, years) <= date { percent -= 5 }
@@ -104,7 +118,7 @@ fn Model.file(edit self, request: Request, serial: Str, date: Int, cost: Int) ->
   refuse_if(@paid(serial) == roof.price, 409, "exhausted")
   number = @claims.count(one => one.serial == serial) + 1
   covered = cost * percent / 100
-  filed = PlainClaim { serial, number, claimant: request.caller, date, cost, percent, covered }
+  filed = PlainClaim { serial, number, claimant, reference, date, cost, percent, covered }
   @claims.push(filed)
   Answer { status: 201, body: claim_json(filed) }
 }
@@ -136,6 +150,10 @@ fn Model.paid(self, serial: Str) -> Int {
 }
 
 fn is_money(cents: Int) -> Bool { 1 <= cents <= 1_000_000_000 }
+
+fn has_serial_form(text: Str) -> Bool {
+  1 <= text.size <= 40 and text.bytes.all(c => c is 'a'..='z' | 'A'..='Z' | '0'..='9' | '-')
+}
 
 fn anniversary(installed: Int, years: Int) -> Int {
   year = installed / 10_000 + years
@@ -172,6 +190,7 @@ fn claim_json(filed: PlainClaim) -> Text {
     .put("serial", filed.serial)
     .put("number", filed.number)
     .put("claimant", filed.claimant)
+    .put("reference", filed.reference)
     .put("date", date_text(filed.date))
     .put("cost", filed.cost)
     .put("percent", filed.percent)

@@ -63,10 +63,11 @@ pub fn roof_for(viewer: Str, serial: Str, roof: Roof) -> RoofReply {
   RoofReply(serial, roof)
 }
 
-pub data ClaimReply is Json {
+pub data ClaimReply {
   serial: Text,
   number: Int,
   claimant: Text,
+  reference: Text?,
   date: Date,
   cost: Int,
   percent: Int,
@@ -75,6 +76,8 @@ pub data ClaimReply is Json {
   payout: Int,
 }
 
+pub ClaimReply is Json { writes_null = true }
+
 pub fn ClaimReply.new(serial: Str, number: Int, shown: Claim) -> ClaimReply {
   claim result.shows(serial, number, shown)
 
@@ -82,6 +85,7 @@ pub fn ClaimReply.new(serial: Str, number: Int, shown: Claim) -> ClaimReply {
     serial,
     number,
     claimant: shown.claimant,
+    reference: shown.reference,
     date: shown.date,
     cost: shown.cost,
     percent: shown.percent,
@@ -95,6 +99,7 @@ spec fn ClaimReply.shows(self, serial: Str, number: Int, filed: Claim) -> Bool {
   @serial == serial
     and @number == number
     and @claimant == filed.claimant
+    and @reference == filed.reference
     and @date == filed.date
     and @cost == filed.cost
     and @percent == filed.percent

@@ -11,6 +11,9 @@ pub type Cents = Int where 1 <= it <= 1_000_000_000
 pub type Serial = Text
   where 1 <= it.size <= 40 and it.bytes.all(c => c.is_letter() or c.is_digit() or c == '-')
 
+// A claimant's own name for a repair, such as its invoice's number.
+pub type Reference = Serial
+
 pub type Transfers = Int where 0 <= it <= 2
 
 // What's settled at registration.
@@ -19,6 +22,7 @@ pub data Terms { installer: Text, price: Cents, installed: Date }
 pub data Claim {
   sequence: Int,  // Its place in the order of filing, among the claims on all roofs.
   claimant: Text,
+  reference: Reference? = none,
   date: Date,
   cost: Cents,
   percent: Percent,
@@ -68,7 +72,7 @@ pub spec fn Roof.takes_claim(self, date: Date) -> Bool {
 }
 
 // R5. Files a claim for the current owner, and returns its number.
-pub fn Roof.file(edit self, date: Date, cost: Cents, sequence: Int) -> Int {
+pub fn Roof.file(edit self, date: Date, cost: Cents, reference: Reference?, sequence: Int) -> Int {
   claim succeeds == (old self).takes_claim(date)
   claim if succeeds {
     filed = @claims[result - 1]
@@ -76,6 +80,7 @@ pub fn Roof.file(edit self, date: Date, cost: Cents, sequence: Int) -> Int {
       and @claims.size == result
       and filed.cost == cost
       and filed.date == date
+      and filed.reference == reference
       and filed.percent == 100 - 5 * coverage.age(@terms.installed, date)
       and filed.covered == cost * (100 - 5 * coverage.age(@terms.installed, date)) / 100
   }
@@ -89,7 +94,7 @@ pub fn Roof.file(edit self, date: Date, cost: Cents, sequence: Int) -> Int {
   if @claims.size >= max_claims { fail Refusal.limit }
 
   covered = coverage.covered(age, cost)
-  @claims.push(Claim { sequence, claimant: @owner, date, cost, percent, covered })
+  @claims.push(Claim { sequence, claimant: @owner, reference, date, cost, percent, covered })
   @claims.size
 }
 

@@ -83,7 +83,8 @@ fn file_claim(caller: Caller, request: Request, serial: Str, body: Body) -> Resp
   change(request, caller, (state, user) => {
     if user != state.roof(serial).owner { fail Refusal.forbidden }
     sent = Fields(body.bytes, ["date", "cost"])
-    (number, filed) = state.file(serial, sent.date("date"), sent.cents("cost"))
+    reference = if sent.has("reference") { some(sent.serial("reference")) } else { none }
+    (number, filed) = state.file(serial, sent.date("date"), sent.cents("cost"), reference)
     http.json_of(201, ClaimReply(serial, number, filed))
   })
 }

@@ -137,7 +137,7 @@ test "a claim takes the roof's next number, and the rate for its date" {
     first = file("bob", "R-1", 1_001, "2025-02-28")
     expect first.status() == 201
     expect first.body
-      == `{"serial":"R-1","number":1,"claimant":"bob","date":"2025-02-28",`
+      == `{"serial":"R-1","number":1,"claimant":"bob","reference":null,"date":"2025-02-28",`
         + `"cost":1001,"percent":80,"covered":800,"status":"pending","payout":0}`
 
     second = file("bob", "R-1", 1_001, "2025-03-01")
@@ -154,6 +154,31 @@ test "repeats are separate claims, even under one idempotency key" {
     for number in 1..=2 {
       expect bob.post("/roofs/R-1/claims", `{"date":"2021-01-01","cost":5}`).int_at("number")
         == number
+    }
+  })
+}
+
+test "a claim's reference is shown wherever the claim is" {
+  reference = each("-", "Inv-07", "x".repeat(40))
+  with_server(() => {
+    add_roof("R-1")
+    filed = file("bob", "R-1", 5, reference: reference)
+    expect filed.text_at("reference") == reference
+    expect client("bob").get("/roofs/R-1").json_at("claims.0") == filed.body
+    expect transfer("bob", "R-1", "cat").json_at("claims.0") == filed.body
+    expect client("desk").get("/pending").json_at("claims.0") == filed.body
+    expect decide("R-1", 1, true).text_at("reference") == reference
+  })
+}
+
+test "a reference without a serial's form is malformed, unless a field is missing" {
+  with_server(() => {
+    add_roof("R-1")
+    (bob, path) = (client("bob"), "/roofs/R-1/claims")
+    for value in ["null", "7", "true", `["a"]`, `""`, `"INV 7"`, `"é"`, "\"{"x".repeat(41)}\""] {
+      rest = "\"cost\":5,\"reference\":{value}"
+      expect outcome(bob.post(path, "\{\"date\":\"2021-01-01\",{rest}}")) == "400 malformed"
+      expect outcome(bob.post(path, "\{{rest}}")) == "400 missing"
     }
   })
 }

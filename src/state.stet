@@ -6,7 +6,7 @@ import server/saved_state { Tx }
 import server/store
 import ./coverage { Status }
 import ./refusal { Refusal }
-import ./roof { Cents, Claim, Roof, Serial }
+import ./roof { Cents, Claim, Reference, Roof, Serial }
 
 const max_installers = 1_000
 const max_roofs = 100_000
@@ -142,19 +142,26 @@ spec fn State.has_claim(self, serial: Str, number: Int, filed: Claim) -> Bool {
 }
 
 // Returns the new claim, after its number.
-pub fn State.file(edit self, serial: Str, date: Date, cost: Cents) -> (Int, Claim) {
+pub fn State.file(
+  edit self,
+  serial: Str,
+  date: Date,
+  cost: Cents,
+  reference: Reference? = none,
+) -> (Int, Claim) {
   claim succeeds == ((old @roofs).row(serial) is some(was) and was.takes_claim(date))
   claim @only_roof_changed(old self, serial)
   claim if succeeds {
     (number, filed) = result
     filed.date == date
       and filed.cost == cost
+      and filed.reference == reference
       and @has_claim(serial, number, filed)
       and (old @roofs).row(serial)?.claims.size == number - 1
   }
 
   var roof = @roof(serial)
-  number = roof.file(date, cost, @claims_filed)
+  number = roof.file(date, cost, reference, @claims_filed)
   @claims_filed += 1
   @roofs.put(serial, roof)
   (number, roof.numbered(number))

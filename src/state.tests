@@ -153,7 +153,7 @@ test "only a certified installer registers a roof, and in their own name" {
 
 test "a new roof has no claims or transfers" {
   var claimed = roof_of("ann", "bob"), moved = roof_of("ann", "bob")
-  _ = claimed.file(new_year, 1, sequence: 0)
+  _ = claimed.file(new_year, 1, reference: none, sequence: 0)
   moved.transfer("cat")
   expect not allows(with_one_roof(), "ann", state => state.register("R-2", each(claimed, moved)))
 }
