@@ -113,6 +113,12 @@ fn Model.file(
     if anniversary(roof.installed, years) <= date { percent -= 5 }
   }
 
+  theirs = @claims.filter(one => one.serial == serial and one.claimant == claimant)
+  refuse_if(
+    reference is not none and theirs.any(one => one.reference == reference),
+    409,
+    "duplicate",
+  )
   refuse_if(roof.transfers == 2, 409, "void")
   refuse_if(percent == 0, 409, "expired")
   refuse_if(@paid(serial) == roof.price, 409, "exhausted")

@@ -76,6 +76,18 @@ test "a serial is registered once, and claims get different numbers" {
   })
 }
 
+test "of several claims that are sent at once with one reference, exactly one is filed" {
+  with_server(() => {
+    add_roof("R-1")
+    replies = simulate(
+      only: [],
+      () => tasks.map_index(3, i => file("bob", "R-1", 10 + i, reference: "INV-7")),
+    )
+    expect replies.map(outcome).sorted() == ["201", "409 duplicate", "409 duplicate"]
+    expect replies.any(reply => "[{reply.body}]" == shown("R-1").json_at("claims"))
+  })
+}
+
 test "of several claims that race for a roof's last place, exactly one gets it" {
   set_time_limit(120s)
   with_server(() => {
@@ -177,5 +189,23 @@ test "whatever fails, a claim refused as full isn't kept, and one reported as de
     if decisions.any(reply => reply.end is :status(409)) {
       expect roof.text_at("claims.0.status") != "pending"
     }
+  })
+}
+
+test "whatever fails, a claim that's resent with its reference is filed exactly once" {
+  set_time_limit(120s)
+  with_server(() => {
+    add_roof("R-1")
+    replies = simulate(() => tasks.map_index(2, _ => file("bob", "R-1", 5, reference: "INV-7")))
+
+    if each(true, false) { kill() } else { power_loss() }
+    start([])
+    is_filed = shown("R-1").int_at("claims.size") > 0
+
+    // A caller stops resending at either of these, so the claim has to be there.
+    if replies.any(reply => reply.end is :status(201) | :status(409)) { expect is_filed }
+    expect outcome(file("bob", "R-1", 5, reference: "INV-7"))
+      == if is_filed { "409 duplicate" } else { "201" }
+    expect shown("R-1").int_at("claims.size") == 1
   })
 }

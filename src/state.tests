@@ -289,3 +289,15 @@ test "a new claim is queued behind all earlier ones" {
   expect allows_claims(before, "bob", claims) == (sequence == 1)
   expect not allows(before, "bob", state => state.claims_filed = 0)
 }
+
+test "a claimant uses a reference once on a roof" {
+  var before = with_one_roof()
+  _ = before.file("R-1", new_year, 5, "INV-7")
+  _ = before.decide("R-1", 1, approve: each(true, false))
+  claimant = each("bob", "cat")
+  if claimant == "cat" { _ = before.transfer("R-1", "cat") }
+
+  reference: Reference? = each(none, "INV-7", "inv-7")
+  claims = before.roof("R-1").claims + [Claim { ..at_80_percent, sequence: 1, claimant, reference }]
+  expect allows_claims(before, claimant, claims) == (claimant == "cat" or reference != "INV-7")
+}

@@ -100,6 +100,16 @@ pub State is saved_state.Stored {
     kept_has_cover = tx.keeps_rule("an expired or exhausted roof gets no new claim", has_cover)
     proved require kept_has_cover
 
+    sent_once = all_new_claims(before, after, (roof, filed) => {
+      filed.reference is none
+        or roof.claims.count(
+          one => one.claimant == filed.claimant and one.reference == filed.reference
+        ) == 1
+    })
+
+    kept_sent_once = tx.keeps_rule("a claimant uses a reference once on a roof", sent_once)
+    proved require kept_sent_once
+
     // The pending list is in the order of `sequence`.
     queued_last = before.claims_filed <= claims_filed
       and all_new_claims(
