@@ -7,10 +7,6 @@
 - **Do decided claims count toward a roof's 100?** They do here. So a seller can use all 100 on claims
   that are denied, and the buyer gets a warranty that isn't void or exhausted but takes no claim.
   Counting only pending claims would mend that, but a roof could then grow without limit.
-- **How should a claim be retried?** The spec says that errors change nothing, but after a 5xx other
-  than 507, or a lost reply, the change may have been saved. Repeats are separate claims, so a retry
-  could get one repair paid twice. A caller has to look at the roof first. Honoring an
-  `idempotency-key` would be safer, and would need an exception to R5.
 - **May the desk decertify someone who has left TOKENS?** The spec makes their name `malformed`, so
   it can't. They keep one of the 1,000 places, and whoever is next given that name gets their
   certification and their roofs.
@@ -45,6 +41,8 @@
    exists, and how many claims it has.
 7. What the server has acknowledged is never lost, and a refused call changes nothing.
 8. No cap is ever passed, even when callers race for the last place.
+9. However often a claimant sends a claim with one reference, even at the same moment or across a
+   restart, the roof gets it at most once.
 
 ## Other rules that a user would notice
 - If a body repeats a field, the last value counts. A body that begins with a byte-order mark, or
@@ -52,7 +50,7 @@
 - HEAD is an unknown method. A path is `not_found` if it has a final slash, can't be decoded, has a
   control character, or writes a claim's number in another way, such as `01`. A name's `;` may be
   `not_found` too, unless it's sent as `%3B`. A query is ignored.
-- An `idempotency-key` header is ignored, so a claim that's sent again is a new claim.
+- An `idempotency-key` header is ignored. Only its `reference` marks a claim as a repeat.
 - Certifying someone who is certified already succeeds, even at the cap of 1,000.
 - A claim whose covered amount rounds down to 0 is still filed.
 - The server reads TOKENS when it starts.

@@ -17,6 +17,18 @@ In another shell, certify Ann, register Bob's roof, claim a repair and approve i
     call b-token POST /roofs/R-1/claims '{"date":"2025-02-28","cost":1001}'
     call d-token POST /roofs/R-1/claims/1/decision '{"approve":true}'
 
+### Resending a claim
+After a lost reply or a 5xx, a claim may or may not have been filed. So give each repair a `reference`
+of its own from the first try, such as its invoice's number, and resend with the same one:
+
+    call b-token POST /roofs/R-1/claims '{"date":"2025-06-15","cost":5000,"reference":"INV-7"}'
+
+201 means that it's filed now, and 409 `duplicate` that you had already filed one with that reference,
+which `GET /roofs/R-1` shows. A reference is 1 to 40 ASCII letters, digits or hyphens, and is
+case-sensitive. It stays used even if its claim is denied. Without one, each repeat is a separate
+claim, and could be paid again.
+
+### Memory
 The data is held in memory too. With the 100,000 roofs and 10 million claims that the caps allow, and
 names of 6 bytes, the server took 1.3 GB and restarted in under 4 seconds. Give such a desk 3 GB.
 Each claim holds its claimant's name, so allow 20 MB more for each further byte in a typical name.
@@ -41,6 +53,7 @@ as well, and no change may skip their proofs.
 - A new claim is pending, is dated no earlier than the installation, has R4's percent and covered
   amount for its date, and is queued behind all earlier claims. An expired or exhausted roof gets
   none.
+- A new claim never has the reference of another by the same claimant on the same roof.
 - A claim only changes when the desk decides it, once. An approval pays exactly R6's payout.
 - No change goes past any of the five caps.
 

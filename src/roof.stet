@@ -63,8 +63,14 @@ pub fn Roof.transfer(edit self, to: Str) {
   @transfers += 1
 }
 
-pub spec fn Roof.takes_claim(self, date: Date) -> Bool {
+spec fn Roof.owner_has_used(self, reference: Reference?) -> Bool {
+  reference is not none
+    and any one in @claims { one.claimant == @owner and one.reference == reference }
+}
+
+pub spec fn Roof.takes_claim(self, date: Date, reference: Reference?) -> Bool {
   date >= @terms.installed
+    and not @owner_has_used(reference)
     and @transfers < 2
     and coverage.age(@terms.installed, date) < 20
     and @paid < @terms.price
@@ -73,7 +79,7 @@ pub spec fn Roof.takes_claim(self, date: Date) -> Bool {
 
 // R5. Files a claim for the current owner, and returns its number.
 pub fn Roof.file(edit self, date: Date, cost: Cents, reference: Reference?, sequence: Int) -> Int {
-  claim succeeds == (old self).takes_claim(date)
+  claim succeeds == (old self).takes_claim(date, reference)
   claim if succeeds {
     filed = @claims[result - 1]
     result == old @claims.size + 1
@@ -85,7 +91,14 @@ pub fn Roof.file(edit self, date: Date, cost: Cents, reference: Reference?, sequ
       and filed.covered == cost * (100 - 5 * coverage.age(@terms.installed, date)) / 100
   }
 
+  // An owner who resends takes `duplicate` to mean that the claim is already filed.
+  claim (fails Refusal.duplicate)
+    == (date >= @terms.installed and (old self).owner_has_used(reference))
+
   if date < @terms.installed { fail Refusal.malformed }
+  is_resent = reference is not none
+    and @claims.any(one => one.claimant == @owner and one.reference == reference)
+  if is_resent { fail Refusal.duplicate }
   if @is_void() { fail Refusal.void }
   age = coverage.age(@terms.installed, date)
   percent = coverage.percent(age)

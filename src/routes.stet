@@ -28,7 +28,7 @@ inline fn change(
   caller: Caller,
   action: fn(edit State, Str) -> Response fails Refusal,
 ) -> Response {
-  // The spec has no idempotency keys, and says that repeats are separate.
+  // The spec has no idempotency keys. Only its reference marks a claim as a repeat.
   database.write(request, rules.caller(caller).ignore_idempotency_key(), (state, tx) => {
     action(edit state, tx.user_id) catch refusal { fail refusal.to_error() }
   })

@@ -147,7 +147,7 @@ test "a claim takes the roof's next number, and the rate for its date" {
   })
 }
 
-test "repeats are separate claims, even under one idempotency key" {
+test "repeats without a reference are separate claims, even under one idempotency key" {
   with_server(() => {
     add_roof("R-1")
     bob = client("bob").with_header("idempotency-key", "same")
@@ -190,6 +190,36 @@ test "a repair that's sent twice with one reference is paid once" {
     for number in 1..=2 { _ = decide("R-1", number, true) }
     expect client("bob").get("/roofs/R-1").int_at("paid") == 300
     expect sent == ["201", "409 duplicate"]
+  })
+}
+
+test "a reference is case-sensitive, and another roof or claimant may use it" {
+  with_server(() => {
+    add_roof("R-1")
+    add_roof("R-2")
+    _ = file("bob", "R-1", 5, reference: "INV-7")
+    expect outcome(file("bob", "R-1", 5, reference: "inv-7")) == "201"
+    expect outcome(file("bob", "R-2", 5, reference: "INV-7")) == "201"
+    _ = transfer("bob", "R-1", "cat")
+    expect outcome(file("cat", "R-1", 5, reference: "INV-7")) == "201"
+  })
+}
+
+test "a resent claim is duplicate after forbidden and malformed, and ahead of the other refusals" {
+  with_server(() => {
+    add_roof("R-1")
+    _ = file("bob", "R-1", 1_000, reference: "INV-7")
+    _ = decide("R-1", 1, each(true, false))  // Approval exhausts the roof.
+    expect outcome(file("bob", "R-1", 5, reference: "INV-7")) == "409 duplicate"
+    expect outcome(file("bob", "R-1", 5, "2040-02-29", "INV-7")) == "409 duplicate"
+    expect outcome(file("bob", "R-1", 5, "2020-02-28", "INV-7")) == "400 malformed"
+    expect outcome(file("bob", "R-1", 0, reference: "INV-7")) == "400 malformed"
+
+    _ = transfer("bob", "R-1", "cat")
+    expect outcome(file("bob", "R-1", 5, reference: "INV-7")) == "403 forbidden"
+    _ = transfer("cat", "R-1", "bob")
+    expect outcome(file("bob", "R-1", 5, reference: "INV-7")) == "409 duplicate"
+    expect outcome(file("bob", "R-1", 5, reference: "INV-8")) == "409 void"
   })
 }
 

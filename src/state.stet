@@ -149,7 +149,7 @@ pub fn State.file(
   cost: Cents,
   reference: Reference? = none,
 ) -> (Int, Claim) {
-  claim succeeds == ((old @roofs).row(serial) is some(was) and was.takes_claim(date))
+  claim succeeds == ((old @roofs).row(serial) is some(was) and was.takes_claim(date, reference))
   claim @only_roof_changed(old self, serial)
   claim if succeeds {
     (number, filed) = result

@@ -100,11 +100,10 @@ pub State is saved_state.Stored {
     kept_has_cover = tx.keeps_rule("an expired or exhausted roof gets no new claim", has_cover)
     proved require kept_has_cover
 
-    sent_once = all_new_claims(before, after, (roof, filed) => {
-      filed.reference is none
-        or roof.claims.count(
-          one => one.claimant == filed.claimant and one.reference == filed.reference
-        ) == 1
+    sent_once = all_edits(before, after, (was, now) => {
+      every i in was.claims.size..now.claims.size {
+        every earlier in 0..i { not is_repeat(now.claims[i], now.claims[earlier]) }
+      }
     })
 
     kept_sent_once = tx.keeps_rule("a claimant uses a reference once on a roof", sent_once)
@@ -178,6 +177,12 @@ fn is_rated(filed: Claim, installed: Date) -> Bool {
   installed <= filed.date
     and filed.percent == max(0, 100 - 5 * coverage.age(installed, filed.date))
     and filed.covered == filed.cost * filed.percent / 100
+}
+
+fn is_repeat(filed: Claim, earlier: Claim) -> Bool {
+  filed.reference is not none
+    and filed.reference == earlier.reference
+    and filed.claimant == earlier.claimant
 }
 
 fn is_decision(was: Claim, now: Claim) -> Bool {
