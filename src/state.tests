@@ -61,6 +61,20 @@ test "one caller owns at most 10,000 roofs" {
   expect state.transfer("R-0", "bob") fails :void
 }
 
+test "others can't fill an owner's places with void roofs" {
+  var state = State {}
+  for i in 0..10_000 {
+    state.register("R-{i}", roof_of("ann", "ann"))
+    for buyer in ["bob", "cat"] { _ = state.transfer("R-{i}", buyer) }
+  }
+
+  state.register("real", roof_of("dan", "cat"))
+  expect state.roof("real").owner == "cat"
+
+  // They still count toward their installer's 10,000.
+  expect state.register("late", roof_of("ann", "bob")) fails :limit
+}
+
 test "there are at most 100,000 roofs" {
   set_time_limit(120s)
   var state = State {}
