@@ -38,7 +38,8 @@ RoofIndexes is store.Indexes<Text, Roof> {
     // The caps count roofs by these two indexes, and so do the rules that check the caps.
     claim every name: Text {
       @installer.has(name) == ((old @installer).has(name) or name == roof.terms.installer)
-        and @owner.has(name) == ((old @owner).has(name) or name == roof.owner)
+        and @owner.has(name)
+          == ((old @owner).has(name) or (name == roof.owner and roof.transfers < 2))
     }
 
     // The pending list finds roofs by this one, so a wrong key would hide a claim from the desk.
@@ -117,8 +118,8 @@ pub fn State.transfer(edit self, serial: Str, to: Str) -> Roof {
   claim succeeds
     == ((old @roofs).row(serial) is some(was)
       and to != was.owner
-      and was.transfers < 2
-      and (old @roofs).count_by(it => it.owner, to) < 10_000)
+      and (was.transfers == 1
+        or (was.transfers == 0 and (old @roofs).count_by(it => it.owner, to) < 10_000)))
   claim if succeeds { @roofs.row(serial) == result and result.owner == to }
   claim @only_roof_changed(old self, serial)
 

@@ -39,7 +39,7 @@ test "one caller registers at most 10,000 roofs" {
   state.register("late", roof_of("cat", "ann"))
 }
 
-test "one caller owns at most 10,000 roofs" {
+test "one caller owns at most 10,000 roofs that aren't void" {
   var state = State {}
   for i in 0..10_000 { state.register("R-{i}", roof_of("installer-{i}", "bob")) }
   expect state.register("late", roof_of("ann", "bob")) fails :limit
@@ -55,10 +55,15 @@ test "one caller owns at most 10,000 roofs" {
 
   _ = state.transfer("R-0", "cat")  // This makes room for one.
   _ = state.transfer("late", "bob")
-  expect state.transfer("R-0", "bob") fails :limit
+  expect state.register("later", roof_of("ann", "bob")) fails :limit
 
-  _ = state.transfer("R-0", "ann")
-  expect state.transfer("R-0", "bob") fails :void
+  // A second transfer needs none of the buyer's places, and frees one of the seller's.
+  expect allows(state, "cat", after => _ = after.transfer("R-0", "bob"))
+  _ = state.transfer("R-0", "bob")
+  _ = state.transfer("late", "ann")
+  state.register("later", roof_of("ann", "bob"))
+  expect state.register("last", roof_of("ann", "bob")) fails :limit
+  expect state.transfer("late", "bob") fails :void
 }
 
 test "others can't fill an owner's places with void roofs" {
@@ -82,6 +87,7 @@ test "there are at most 100,000 roofs" {
     state.register("R-{i}", roof_of("installer-{i % 20}", "owner-{i % 20}"))
   }
 
+  for buyer in ["bob", "cat"] { _ = state.transfer("R-0", buyer) }  // A void roof still counts.
   expect state.register("late", roof_of("ann", "bob")) fails :limit
   expect not allows_unchecked(state, roof_of("ann", "bob"))
 }
