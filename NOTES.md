@@ -1,9 +1,6 @@
 # Notes
 
 ## Open questions about the spec
-- **Does a void roof count toward its owner's 10,000?** It does here, since it still has an owner. It
-  can't be transferred and is never removed, and nobody is asked before they're given a roof, so
-  others can fill a person's 10,000 for good.
 - **Do decided claims count toward a roof's 100?** They do here. So a seller can use all 100 on claims
   that are denied, and the buyer gets a warranty that isn't void or exhausted but takes no claim.
   Counting only pending claims would mend that, but a roof could then grow without limit.
@@ -43,6 +40,7 @@
 8. No cap is ever passed, even when callers race for the last place.
 9. However often a claimant sends a claim with one reference, even at the same moment or across a
    restart, the roof gets it at most once.
+10. Void roofs never count toward the 10,000 that someone may own.
 
 ## Other rules that a user would notice
 - If a body repeats a field, the last value counts. A body that begins with a byte-order mark, or

@@ -29,7 +29,7 @@ pub const database = saved_state.Database<State>.new()
 
 pub data RoofIndexes {
   installer: store.Index<Text>,
-  owner: store.Index<Text>,
+  owner: store.Index<Text>,  // A void roof has no key here, so it takes none of its owner's places.
   first_pending: store.Index<Int>,  // The sequence of the roof's earliest pending claim, if any.
 }
 
@@ -49,7 +49,7 @@ RoofIndexes is store.Indexes<Text, Roof> {
     }
 
     @installer.add(roof.terms.installer)
-    @owner.add(roof.owner)
+    if not roof.is_void() { @owner.add(roof.owner) }
     if roof.claims.first_where(one => one.status == :pending) is some(first) {
       @first_pending.add(first.sequence)
     }
@@ -125,7 +125,7 @@ pub fn State.transfer(edit self, serial: Str, to: Str) -> Roof {
 
   var roof = @roof(serial)
   roof.transfer(to)
-  @check_room_to_own(to)
+  if not roof.is_void() { @check_room_to_own(to) }
   @roofs.put(serial, roof)
   roof
 }

@@ -137,11 +137,15 @@ pub State is saved_state.Stored {
 
     owned_fit = roofs.all_new_values(
       before.roofs,
-      roof => roof.owner,
-      name => roofs.count_by(it => it.owner, name) <= 10_000,
+      roof => if roof.transfers < 2 { some(roof.owner) } else { none },
+      owner => if owner is some(name) {
+        roofs.count_by(it => it.owner, name) <= 10_000
+      } else {
+        true
+      },
     )
 
-    kept_owned_fit = tx.keeps_rule("nobody owns over 10,000 roofs", owned_fit)
+    kept_owned_fit = tx.keeps_rule("nobody owns over 10,000 roofs that aren't void", owned_fit)
     proved require kept_owned_fit
 
     // `start_fresh` covers a new roof.

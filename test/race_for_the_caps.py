@@ -54,7 +54,7 @@ def race_to_register():
 
 
 def race_to_give_bob_a_roof():
-    """Registrations and transfers compete for the same place."""
+    """Registrations and transfers compete for the same place, which void roofs never take."""
     for turn in range(10):
         serials = [f"gift-{turn}-{i}" for i in range(len(RACERS))]
         send_all([register("cat", serial, "cat") for serial in serials[::2]])
@@ -66,6 +66,10 @@ def race_to_give_bob_a_roof():
 
         owners[winner] = "bob"
         assert [owner_of(serial) for serial in serials] == owners
+
+        void = f"void-{turn}"
+        for call in [register("cat", void, "cat"), transfer("cat", void, "ann"), transfer("ann", void, "bob")]:
+            Client().must(*call)
         send_all([transfer("bob", serials[winner], "cat")])
 
 
