@@ -223,6 +223,16 @@ test "a resent claim is duplicate after forbidden and malformed, and ahead of th
   })
 }
 
+test "a seller can't use up the buyer's claims" {
+  with_server(() => {
+    add_roof("R-1")
+    for _ in 0..100 { _ = file("bob", "R-1", 1) }
+    _ = transfer("bob", "R-1", "cat")
+    first = file("cat", "R-1", 1)
+    expect outcome(first) == "201" and first.int_at("number") == 101
+  })
+}
+
 test "a claim may be dated from the installation until the 20th anniversary" {
   with_server(() => {
     add_roof("R-1")
