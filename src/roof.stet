@@ -74,7 +74,7 @@ pub spec fn Roof.takes_claim(self, date: Date, reference: Reference?) -> Bool {
     and @transfers < 2
     and coverage.age(@terms.installed, date) < 20
     and @paid < @terms.price
-    and @claims.size < 100
+    and @claims.count(one => one.claimant == @owner) < 100
 }
 
 // R5. Files a claim for the current owner, and returns its number.
@@ -94,6 +94,11 @@ pub fn Roof.file(edit self, date: Date, cost: Cents, reference: Reference?, sequ
   // An owner who resends takes `duplicate` to mean that the claim is already filed.
   claim (fails Refusal.duplicate)
     == (date >= @terms.installed and (old self).owner_has_used(reference))
+
+  // Whatever the seller did, a buyer's first claim is never past the cap.
+  claim if fails Refusal.limit {
+    any one in old @claims { one.claimant == @owner }
+  }
 
   if date < @terms.installed { fail Refusal.malformed }
   is_resent = reference is not none

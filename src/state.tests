@@ -92,17 +92,30 @@ test "there are at most 100,000 roofs" {
   expect not allows_unchecked(state, roof_of("ann", "bob"))
 }
 
-test "a roof has at most 100 claims" {
+test "a claimant has at most 100 claims on a roof, however many its seller filed" {
   var state = with_one_roof()
-  for number in 1..=100 { expect state.file("R-1", new_year, 1_000).0 == number }
-  _ = state.decide("R-1", 1, approve: false)  // A decided claim keeps its place.
-  expect state.file("R-1", new_year, 1) fails :limit
-  one_more = Claim { ..at_80_percent, sequence: 100 }
-  expect not allows_claims(state, "bob", state.roof("R-1").claims + [one_more])
+  by_seller = each(0, 1, 99, 100)
+  for _ in 0..by_seller { _ = state.file("R-1", new_year, 1_000) }
+  if by_seller == 100 { expect_no_more_claims(edit state, "bob") }
 
-  _ = state.decide("R-1", 100, approve: true)
+  _ = state.transfer("R-1", "cat")
+  for i in 1..=100 {
+    expect state.file("R-1", new_year, 1_000, "INV-{i}").0 == by_seller + i
+  }
+
+  _ = state.decide("R-1", by_seller + 1, approve: false)  // A decided claim keeps its place.
+  expect_no_more_claims(edit state, "cat")
+  expect state.file("R-1", new_year, 1, "INV-1") fails :duplicate
+
+  _ = state.decide("R-1", by_seller + 100, approve: true)
   expect state.file("R-1", new_year, 1) fails :exhausted
   expect state.file("R-1", Date { ..new_year, year: 2040 }, 1) fails :expired
+}
+
+fn expect_no_more_claims(edit state: State, claimant: Str) {
+  one_more = Claim { ..at_80_percent, sequence: state.claims_filed, claimant }
+  expect not allows_claims(state, claimant, state.roof("R-1").claims + [one_more])
+  expect state.file("R-1", new_year, 1) fails :limit
 }
 
 // ## The pending list
