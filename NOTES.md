@@ -1,9 +1,6 @@
 # Notes
 
 ## Open questions about the spec
-- **Do decided claims count toward a roof's 100?** They do here. So a seller can use all 100 on claims
-  that are denied, and the buyer gets a warranty that isn't void or exhausted but takes no claim.
-  Counting only pending claims would mend that, but a roof could then grow without limit.
 - **May the desk decertify someone who has left TOKENS?** The spec makes their name `malformed`, so
   it can't. They keep one of the 1,000 places, and whoever is next given that name gets their
   certification and their roofs.
@@ -40,7 +37,8 @@
 8. No cap is ever passed, even when callers race for the last place.
 9. However often a claimant sends a claim with one reference, even at the same moment or across a
    restart, the roof gets it at most once.
-10. Void roofs never count toward the 10,000 that someone may own.
+10. Void roofs never count toward the 10,000 that someone may own, and a seller's claims never count
+    toward the buyer's 100.
 
 ## Other rules that a user would notice
 - If a body repeats a field, the last value counts. A body that begins with a byte-order mark, or

@@ -88,7 +88,7 @@ test "of several claims that are sent at once with one reference, exactly one is
   })
 }
 
-test "of several claims that race for a roof's last place, exactly one gets it" {
+test "of several claims that race for a claimant's last place, exactly one gets it" {
   set_time_limit(120s)
   with_server(() => {
     add_roof("R-1")

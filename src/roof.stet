@@ -4,7 +4,7 @@ import server/store
 import ./coverage { Natural, Percent, Status }
 import ./refusal { Refusal }
 
-const max_claims = 100
+const max_claims_by_one = 100
 
 pub type Cents = Int where 1 <= it <= 1_000_000_000
 
@@ -109,7 +109,7 @@ pub fn Roof.file(edit self, date: Date, cost: Cents, reference: Reference?, sequ
   percent = coverage.percent(age)
   if percent == 0 { fail Refusal.expired }
   if @paid == @terms.price { fail Refusal.exhausted }
-  if @claims.size >= max_claims { fail Refusal.limit }
+  if @claims.count(one => one.claimant == @owner) >= max_claims_by_one { fail Refusal.limit }
 
   covered = coverage.covered(age, cost)
   @claims.push(Claim { sequence, claimant: @owner, reference, date, cost, percent, covered })

@@ -100,6 +100,7 @@ pub State is saved_state.Stored {
     kept_has_cover = tx.keeps_rule("an expired or exhausted roof gets no new claim", has_cover)
     proved require kept_has_cover
 
+    // `start_fresh` covers a new roof.
     sent_once = all_edits(before, after, (was, now) => {
       every i in was.claims.size..now.claims.size {
         every earlier in 0..i { not is_repeat(now.claims[i], now.claims[earlier]) }
@@ -148,10 +149,13 @@ pub State is saved_state.Stored {
     kept_owned_fit = tx.keeps_rule("nobody owns over 10,000 roofs that aren't void", owned_fit)
     proved require kept_owned_fit
 
-    // `start_fresh` covers a new roof.
-    claims_fit =
-      all_edits(before, after, (was, now) => now.claims.size <= max(100, was.claims.size))
-    kept_claims_fit = tx.keeps_rule("a roof has at most 100 claims", claims_fit)
+    // By `owner_claims`, a new claim is always the owner's.
+    claims_fit = all_edits(before, after, (was, now) => {
+      now.claims.size == was.claims.size
+        or now.claims.count(one => one.claimant == was.owner) <= 100
+    })
+
+    kept_claims_fit = tx.keeps_rule("a claimant has at most 100 claims on a roof", claims_fit)
     proved require kept_claims_fit
   }
 }

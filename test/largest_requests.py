@@ -30,16 +30,18 @@ server = start(["desk", "ann", "bob", "cat"], ".")
 try:
     send_largest("desk", "PUT", "/installers/ann", {"certified": True})
     send_largest("ann", "POST", "/roofs", roof(SERIAL, "bob"))
-    send_largest("bob", "POST", f"/roofs/{SERIAL}/transfers", {"to": "cat"})
 
     claims = f"/roofs/{SERIAL}/claims"
     dearest = {"date": "2020-02-29", "cost": 1_000_000_000}
-    filed = [send_largest("cat", "POST", claims, dearest) for _ in range(100)]
+    repairs = [dearest | {"reference": f"{i:040}"} for i in range(100)]
+    filed = [send_largest("bob", "POST", claims, repair) for repair in repairs]
+    send_largest("bob", "POST", f"/roofs/{SERIAL}/transfers", {"to": "cat"})
+    filed += [send_largest("cat", "POST", claims, repair) for repair in repairs]
     assert Client().call("cat", "POST", claims, dearest) == (409, {"error": "limit"})
-    assert send_largest("desk", "GET", "/pending", dearest) == {"claims": filed}
+    assert send_largest("desk", "GET", "/pending", dearest) == {"claims": filed[:100]}
     assert send_largest("ann", "GET", f"/roofs/{SERIAL}", dearest)["claims"] == filed
 
-    approved = send_largest("desk", "POST", f"{claims}/100/decision", {"approve": True})
+    approved = send_largest("desk", "POST", f"{claims}/200/decision", {"approve": True})
     assert approved["payout"] == 1_000_000_000
 
     assert Client().call("cat", "POST", claims, b" " * 1_000_000) == TOO_LARGE

@@ -74,11 +74,13 @@ def race_to_give_bob_a_roof():
 
 
 def race_to_claim():
+    """Bob fills his 100 on a roof and sells it, and then the buyer fills hers."""
     for serial in ["R-0", "R-1", "R-2"]:
-        claim = ("bob", "POST", f"/roofs/{serial}/claims", {"date": "2020-03-01", "cost": 1})
-        send_all([claim] * 99)
-        race_for_last_place([claim] * len(RACERS))
-        assert len(Client().must("bob", "GET", f"/roofs/{serial}")["claims"]) == 100
+        for owner, buyer, total in [("bob", "cat", 100), ("cat", "ann", 200)]:
+            claim = (owner, "POST", f"/roofs/{serial}/claims", {"date": "2020-03-01", "cost": 1})
+            send_all([claim] * 99)
+            race_for_last_place([claim] * len(RACERS))
+            assert len(Client().must(*transfer(owner, serial, buyer))["claims"]) == total
 
 
 server = start(["desk", "ann", "bob", "cat"] + RACERS + OTHERS, ".")
