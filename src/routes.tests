@@ -1,7 +1,8 @@
 // Each route's replies, and the order of its refusals.
 import server/scenarios
 import ./scenes {
-  add_roof, certify, client, decide, file, outcome, roof_body, transfer, with_people, with_server,
+  add_roof, certify, client, decide, file, outcome, restart_with_people, roof_body, transfer,
+  with_people, with_server,
 }
 
 with scenarios
@@ -54,6 +55,20 @@ test "certifying is refused as forbidden, then missing, then malformed" {
     expect outcome(client("desk").put("/installers/ann", `{"certified":1}`)) == "400 malformed"
     expect outcome(certify("eve", true)) == "400 malformed"
     expect outcome(certify("Ann", false)) == "400 malformed"
+  })
+}
+
+test "someone who has left TOKENS can be decertified, so the next with their name isn't certified" {
+  with_server(() => {
+    _ = certify("ann", true)
+    restart_with_people(["desk", "bob"])
+    expect outcome(certify("ann", true)) == "400 malformed"
+    removed = certify("ann", false)
+    expect outcome(removed) == "200" and removed.body == `{"name":"ann","certified":false}`
+    expect outcome(certify("ann", false)) == "400 malformed"  // She's no longer certified.
+
+    restart_with_people(["desk", "ann", "bob"])
+    expect outcome(client("ann").post("/roofs", roof_body("R-1"))) == "403 forbidden"
   })
 }
 

@@ -6,8 +6,14 @@ import ./main
 pub fn with_server(scene: fn()) { with_people(["desk", "ann", "bob", "cat", "a/b é"], scene) }
 
 pub fn with_people(names: List<Text>, scene: fn()) {
-  tokens = names.map(name => "{name}:{token_of(name)}")
-  scenarios.run(main.main, settings: ["TOKENS={tokens.join(",")}"], scene)
+  scenarios.run(main.main, settings: [tokens_setting(names)], scene)
+}
+
+pub fn restart_with_people(names: List<Text>) { scenarios.start([tokens_setting(names)]) }
+
+fn tokens_setting(names: List<Text>) -> Text {
+  pairs = names.map(name => "{name}:{token_of(name)}")
+  "TOKENS={pairs.join(",")}"
 }
 
 pub fn token_of(name: Str) -> Text { "token-of-{name.percent_encode()}-for-tests" }
