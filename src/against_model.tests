@@ -5,7 +5,7 @@ import random { Rng }
 import tasks
 import server/scenarios { Reply, power_loss, start }
 import ./model { Action, Answer, Flaw, Model, Request, date_text }
-import ./scenes { client, with_server }
+import ./scenes { client, restart_with_people, with_server }
 
 with scenarios
 
@@ -106,6 +106,24 @@ test "the server agrees with the model, through refusals and power failures" (se
       power_loss()
       start([])
       for request in inspection() { expect_same_answer(edit model, request) }
+    }
+  })
+}
+
+test "the server agrees with the model as people leave TOKENS and come back" (seed: u64) {
+  set_time_limit(120s)
+  with_server(() => {
+    var model = set_up(), rng = random.new(seed)
+    everyone = copy model.names
+    for _ in 0..3 {
+      model.names = everyone.filter(name => name == "desk" or rng.below(3) > 0)
+      restart_with_people(model.names)
+      for name in everyone {
+        action = Action.certify(name, rng.below(2) == 0)
+        expect_same_answer(edit model, Request { caller: "desk", action })
+      }
+
+      for _ in 0..15 { expect_same_answer(edit model, draw(edit rng, model)) }
     }
   })
 }

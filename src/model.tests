@@ -2,8 +2,6 @@
 // out the caps, which a short run can't reach.
 import json
 
-const names: List<Text> = ["desk", "ann", "bob", "cat"]
-
 // A date is its digits, such as 20200229.
 pub type Action =
   | certify(Text, Bool)
@@ -37,6 +35,7 @@ pub data PlainClaim {
 }
 
 pub data Model {
+  names: List<Text> = ["desk", "ann", "bob", "cat"],  // those in TOKENS
   certified: Set<Text> = Set(),
   roofs: Map<Text, PlainRoof> = Map(),
   claims: List<PlainClaim> = [],  // for all roofs, in the order of filing
@@ -56,15 +55,15 @@ pub fn Model.answer(edit self, request: Request) -> Answer {
 
 fn Model.carry_out(edit self, request: Request) -> Answer {
   caller = request.caller
-  refuse_if(not names.has(caller), 401, "unauthorized")
+  refuse_if(not @names.has(caller), 401, "unauthorized")
   match request.action {
     :certify(name, certified) => {
-      admit(request, caller == "desk", names.has(name))
+      admit(request, caller == "desk", @names.has(name) or (@certified.has(name) and not certified))
       if certified { _ = @certified.add(name) } else { _ = @certified.swap_remove(name) }
       ok(json.object().put("name", name).put("certified", certified).finish())
     }
     :register(serial, owner, price, installed) => {
-      admit(request, @certified.has(caller), names.has(owner) and is_money(price))
+      admit(request, @certified.has(caller), @names.has(owner) and is_money(price))
       refuse_if(@roofs.has(serial), 409, "duplicate")
       @roofs[serial] = PlainRoof { installer: caller, owner, price, installed }
       Answer { status: 201, body: @roof_json(serial) }
@@ -77,7 +76,7 @@ fn Model.carry_out(edit self, request: Request) -> Answer {
     }
     :transfer(serial, to) => {
       roof = @roof(serial)
-      admit(request, caller == roof.owner, names.has(to) and to != roof.owner)
+      admit(request, caller == roof.owner, @names.has(to) and to != roof.owner)
       refuse_if(roof.transfers == 2, 409, "void")
       @roofs[serial] = PlainRoof { ..roof, owner: to, transfers: roof.transfers + 1 }
       ok(@roof_json(serial))
