@@ -1,9 +1,6 @@
 # Notes
 
 ## Open questions about the spec
-- **May the desk decertify someone who has left TOKENS?** The spec makes their name `malformed`, so
-  it can't. They keep one of the 1,000 places, and whoever is next given that name gets their
-  certification and their roofs.
 - **Should a POST that looks forged be refused, even with a good token?** The spec has no such
   failure, but one is `unauthorized` if it has a cookie, comes from another site's page and isn't
   labelled `application/json`. That's the server library's check. Nobody signs in by cookie, so it
@@ -49,7 +46,8 @@
 - An `idempotency-key` header is ignored. Only its `reference` marks a claim as a repeat.
 - Certifying someone who is certified already succeeds, even at the cap of 1,000.
 - A claim whose covered amount rounds down to 0 is still filed.
-- The server reads TOKENS when it starts.
+- The server reads TOKENS when it starts. Whoever is next given a name gets its roofs and claims, and
+  its certification unless the desk has removed that.
 - A failure that the spec doesn't list keeps its HTTP status, and its word is `full` (507),
   `unavailable` (503), `internal` (another 5xx) or `refused` (a 4xx, as for headers over 32 KB).
 - PORT is 8080 and DATA is `data` if they aren't set. The server library prints `ready` and the port

@@ -38,7 +38,10 @@ fn set_certified(caller: Caller, request: Request, name: http.WithSlashes, body:
   change(request, caller, (state, user) => {
     if not is_desk(user) { fail Refusal.forbidden }
     certified = Fields(body.bytes, ["certified"]).bool("certified")
-    installer = people.known(name.text)
+
+    // A certification can be removed even after its holder has left TOKENS.
+    is_removal = not certified and state.is_certified(name.text)
+    installer = if is_removal { name.text } else { people.known(name.text) }
     if certified { state.certify(installer) } else { state.decertify(installer) }
     http.json_of(200, InstallerReply { name: installer, certified })
   })
