@@ -1,7 +1,12 @@
 // What holds for the server as a whole.
 import json
-import server/scenarios { BodyType, Reply, TestClient, anonymous, kill, set_disk_fault, start }
-import ./scenes { add_roof, certify, client, file, outcome, token_of, with_server }
+import server/scenarios {
+  BodyType, Reply, TestClient, anonymous, checkpoint, kill, program_is_running, set_disk_fault,
+  start,
+}
+import ./scenes {
+  add_roof, certify, client, file, outcome, restart_with_people, token_of, with_server,
+}
 
 with scenarios
 
@@ -123,6 +128,20 @@ test "a failure that the spec doesn't list still has a word, and changes nothing
     set_disk_fault(:ok)
     expect client("bob").get("/roofs/R-1").json_at("claims") == "[]"
   })
+}
+
+// Ends the server, and expects it not to start again with this name in TOKENS.
+fn expect_no_start(name: Str) {
+  if program_is_running() { kill() }
+  since = checkpoint()
+  restart_with_people(["desk", name])
+  expect (name, since.exit_codes()) == (name, [2])
+  expect since.was_logged(name.replace(`\`, `\x5c`))
+  expect not since.was_logged(token_of(name)) and not since.was_logged(token_of("desk"))
+}
+
+test "the server won't start with a name that can't be certified, and says which" {
+  with_server(() => expect_no_start("a/../b"))
 }
 
 // The reply may have more fields than these.
