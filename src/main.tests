@@ -144,6 +144,35 @@ test "the server won't start with a name that can't be certified, and says which
   with_server(() => expect_no_start("a/../b"))
 }
 
+// Returns every name of one to four of the parts that can split a path, or name a folder in one.
+fn path_like_names() -> List<Text> {
+  parts: List<Text> = ["", ".", "/", `\`, ";", "a", " ", "%2e"]
+  var names: List<Text> = [""]
+  for _ in 0..4 {
+    names = names.flat_map(name => parts.map(part => name + part))
+  }
+
+  Set.of(names).keys().filter(name => not name.is_empty() and name == name.trim())
+}
+
+test "the server starts with exactly the names that can be certified" {
+  set_time_limit(120s)
+  with_server(() => {
+    // These aren't in TOKENS yet, so one that reaches the route is `malformed`.
+    var reachable = List<Text>(), unreachable = List<Text>()
+    for name in path_like_names() {
+      reaches_route = outcome(certify(name, true)) == "400 malformed"
+      if reaches_route { reachable.push(name) } else { unreachable.push(name) }
+    }
+
+    for name in unreachable { expect_no_start(name) }
+    restart_with_people(reachable + ["desk"])
+    for name in reachable {
+      for certified in [true, false] { expect certify(name, certified).text_at("name") == name }
+    }
+  })
+}
+
 // The reply may have more fields than these.
 fn expect_reply(reply: Reply, status: Int, fields: Str) {
   expect reply.status() == status
