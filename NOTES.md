@@ -13,10 +13,6 @@
 - **May an outsider count a roof's claims?** The spec puts `not_found` ahead of `forbidden`, for a
   claim as for a roof. So anyone with a token can learn that a serial is used, and can count its
   claims by trying to decide each number. The server follows the spec.
-- **Which names may TOKENS hold?** The spec doesn't say. The server won't start with one that's over
-  255 bytes, has a space at either end, or has a control character, a double quote or a brace. One with
-  both a slash and a lone `.` or `..`, such as `a/../b`, can't be certified, since the server library
-  won't route its path.
 - **Is the year 0000 real?** RFC 3339 allows it, so it's accepted, as a leap year.
 
 ## What must always hold

@@ -17,6 +17,16 @@ In another shell, certify Ann, register Bob's roof, claim a repair and approve i
     call b-token POST /roofs/R-1/claims '{"date":"2025-02-28","cost":1001}'
     call d-token POST /roofs/R-1/claims/1/decision '{"approve":true}'
 
+### Names
+A name in a `name:token` pair is 1 to 255 bytes of UTF-8, with no space at either end, and no comma,
+colon, double quote, brace or ASCII control character. If TOKENS can't be read as such pairs, the
+server won't start, and quotes none of it, since any part might be a token.
+
+A name that has a `/` also can't have `.` or `..` as one of its pieces, when it's split at each `/`,
+`\` and `;`. No path could certify it. So `a/b`, `a/b.c` and `..` are allowed, but `a/../b`, `./a` and
+`a/b;.` aren't. Given one of those, the server exits with 2 and gives the name on standard error, where
+a backslash is written `\x5c`.
+
 ### Resending a claim
 After a lost reply or a 5xx, a claim may or may not have been filed. So give each repair a `reference`
 of its own from the first try, such as its invoice's number, and resend with the same one:

@@ -9,6 +9,7 @@ import server/auth
 import server/config
 import server/http
 import server/saved_state
+import ./people
 import ./refusal { Refusal }
 import ./routes
 import ./state { database }
@@ -33,7 +34,7 @@ SpecOrder is http.Order<Text> {
 fn main() {
   system.private_file_modes()  // so that this machine's other users can't read what it saves
   port = settings.port("PORT") else 8080
-  tokens = config.tokens_from_env("TOKENS")
+  tokens = people.read_tokens()
 
   http_config = http.Config {
     max_body,

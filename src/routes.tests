@@ -20,8 +20,8 @@ test "a name that looks like a relative path can be certified" {
   with_people(["desk", ".."], () => { expect outcome(certify("..", true)) == "200" })
 }
 
-// Names of one or two of the parts that can have a meaning in a path. It leaves out those with a
-// dot beside a slash, which the server library won't route (see NOTES.md).
+// Names of one or two of the parts that can have a meaning in a path. main.tests has those with a
+// dot beside a slash, which the server won't start with.
 fn odd_names() -> List<Text> {
   var names = Set<Text>()
   for special in [`. \ ;`, `/ \ ;`] {
