@@ -1,19 +1,12 @@
 # Notes
 
 ## Open questions about the spec
-- **Should a POST that looks forged be refused, even with a good token?** The spec has no such
-  failure, but one is `unauthorized` if it has a cookie, comes from another site's page and isn't
-  labelled `application/json`. That's the server library's check. Nobody signs in by cookie, so it
-  could safely be off, but `Config.cross_site_writes` needs server/origins, which isn't in this kit.
-- **Should guessing at tokens be limited?** It is here, though the spec has only 401. After 30 wrong
-  tokens under 16 bytes from one public address in `x-forwarded-for`, that address gets 429 for any
-  token so short, even a right one. Longer tokens are never limited.
-- **May the desk decide its own claim?** Nothing bars the desk from being certified or from owning a
-  roof, so it may.
-- **May an outsider count a roof's claims?** The spec puts `not_found` ahead of `forbidden`, for a
-  claim as for a roof. So anyone with a token can learn that a serial is used, and can count its
-  claims by trying to decide each number. The server follows the spec.
-- **Is the year 0000 real?** RFC 3339 allows it, so it's accepted, as a leap year.
+- **What becomes of the roofs of someone whose name is no longer allowed?** Data in which `a/../b`
+  owns a roof still opens, but only once that name has left TOKENS. Then nobody can claim on the roof
+  or transfer it, as for anyone who has left. The spec has no way to rename a person.
+- **Should the server give a name that makes TOKENS unreadable?** For one that's too long or has a
+  control character, say, it refuses to start and only says what form TOKENS takes. When the pairs
+  are badly formed, what looks like a name might hold a token.
 
 ## What must always hold
 1. A roof never pays out more than its installed price, and `paid` is the sum of its payouts. An

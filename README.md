@@ -17,6 +17,9 @@ In another shell, certify Ann, register Bob's roof, claim a repair and approve i
     call b-token POST /roofs/R-1/claims '{"date":"2025-02-28","cost":1001}'
     call d-token POST /roofs/R-1/claims/1/decision '{"approve":true}'
 
+From a browser, send `content-type: application/json`. Without it, a POST that has a cookie and comes
+from another site's page is `unauthorized`, even with a good token.
+
 ### Names
 A name in a `name:token` pair is 1 to 255 bytes of UTF-8, with no space at either end, and no comma,
 colon, double quote, brace or ASCII control character. If TOKENS can't be read as such pairs, the
@@ -99,7 +102,7 @@ saved.
   (src/model.tests), which leaves out the caps and the limit on a body.
 - That no route tells an outsider a roof's owner, its claims' costs and decisions, or whether it's
   void or exhausted (src/privacy.tests). The spec does let them learn that a serial is used, and how
-  many claims it has (NOTES.md). How long a reply takes isn't tested.
+  many claims it has. How long a reply takes isn't tested.
 - That a browser's cookies and origin don't let a stranger in, or keep out a call that's labelled as
   JSON (src/main.tests).
 - That each rule on saved data refuses a bad change (src/state.tests).

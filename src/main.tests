@@ -76,7 +76,7 @@ fn in_each_browser(caller: TestClient) -> List<TestClient> {
   mixes
 }
 
-// The server library refuses these even with a good token (see NOTES.md).
+// The spec makes these `unauthorized` even with a good token.
 fn looks_forged(caller: TestClient, method: Str, body_type: BodyType) -> Bool {
   headers = Map.of_pairs(caller.headers)
   is_from_elsewhere = if headers.get("sec-fetch-site") is some(site) {

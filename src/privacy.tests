@@ -1,5 +1,5 @@
 // What a roof holds makes no difference to anyone but the desk, its installer and its owner. The
-// spec does let others learn that its serial is used, and how many claims it has (see NOTES.md).
+// spec does let others learn that its serial is used, and how many claims it has.
 import server/scenarios { Reply, anonymous }
 import server/two_worlds
 import ./scenes { add_roof, certify, client, decide, file, roof_body, transfer, with_server }
