@@ -167,11 +167,11 @@ fn all_edits(before: State, after: State, rule: fn(Roof, Roof) -> Bool) -> Bool 
   })
 }
 
-// Tests each claim that a change added, with its roof as it is now.
+// Tests each claim that a change added, with its roof as it is now. By `start_fresh`, a new roof
+// has none.
 fn all_new_claims(before: State, after: State, rule: fn(Roof, Claim) -> Bool) -> Bool {
-  after.roofs.all_changes(before.roofs, (_, old_roof, new_roof) => {
-    now = new_roof else return true
-    every i in (old_roof?.claims.size else 0)..now.claims.size { rule(now, now.claims[i]) }
+  all_edits(before, after, (was, now) => {
+    every i in was.claims.size..now.claims.size { rule(now, now.claims[i]) }
   })
 }
 
