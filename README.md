@@ -42,9 +42,10 @@ case-sensitive. It stays used even if its claim is denied. Without one, each rep
 claim, and could be paid again.
 
 ### Memory
-The data is held in memory too. With the 100,000 roofs and 10 million claims that the caps allow, and
-names of 6 bytes, the server took 1.3 GB and restarted in under 4 seconds. Give such a desk 3 GB.
-Each claim holds its claimant's name, so allow 20 MB more for each further byte in a typical name.
+The data is held in memory too, and should fit in half of what the server has. The caps allow 100,000
+roofs and 20 million claims. With that many, references of 40 bytes and names of 6, the server took
+4.2 GB and restarted in under 25 seconds. Give such a desk 9 GB. Each claim holds its claimant's name,
+so allow 40 MB more for each further byte in a typical name.
 
 ## What's proved
 **The arithmetic** (src/coverage.stet, src/roof.stet)

@@ -3,7 +3,8 @@
 
     PROGRAM=tmp/main PORT=8080 slow/fill_to_the_caps.py [ROOFS]
 
-ROOFS of the 100,000 roofs get all 100 of their claims. The default is 1,000, and the most is 99,999.
+ROOFS of the 100,000 roofs get all 200 of their claims, each with the longest reference. The default
+is 1,000, and the most is 99,999, which takes hours.
 """
 import os
 import sys
@@ -35,11 +36,19 @@ def register(indexes):
 
 
 def file_claims(indexes):
+    """The holder files 100 claims and sells the roof, and the buyer files 100 more."""
     client = Client()
+
+    def file_100(owner, path):
+        for i in range(100):
+            body = {"date": "2020-03-01", "cost": 1_000_000_000, "reference": f"{i:040}"}
+            client.must(owner, "POST", f"{path}/claims", body)
+
     for index in indexes:
-        for _ in range(100):
-            body = {"date": "2020-03-01", "cost": 1_000_000_000}
-            client.must(holder_of(index), "POST", f"/roofs/{serial_of(index)}/claims", body)
+        path, buyer = f"/roofs/{serial_of(index)}", f"user-{20 + index // 10_000}"
+        file_100(holder_of(index), path)
+        client.must(holder_of(index), "POST", f"{path}/transfers", {"to": buyer})
+        file_100(buyer, path)
 
 
 def in_parallel(work, indexes):
@@ -77,7 +86,7 @@ def fill(full_roofs):
     race_for_last_place([(name, "POST", "/roofs", roof(name, name)) for name in racers])
     assert Client().call("user-10", "POST", "/roofs", roof("late", "user-10")) == LIMIT
 
-    with timed(f"{full_roofs * 100:,} claims"):
+    with timed(f"{full_roofs * 200:,} claims"):
         in_parallel(file_claims, range(full_roofs))
 
 
