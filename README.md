@@ -73,9 +73,10 @@ as well, and no change may skip their proofs.
 
 **A valid change isn't refused** (src/state.stet, src/roof.stet). Once a handler has accepted the
 caller and read the body, certifying, registering, transferring, filing and deciding succeed exactly
-when R2, R5 to R7 and the caps allow. They store the roof, owner, date, cost or decision that the
-handler passed. They change no other installer or roof, and a decision changes no other claim. The
-handlers' own refusals are only tested, and a full disk or memory can still refuse a valid change.
+when R2, R5 to R7 and the caps allow. They store the roof, owner, date, cost, reference or decision
+that the handler passed. They change no other installer or roof, and a decision changes no other
+claim. Void roofs never count toward an owner's 10,000, nor a seller's claims toward the buyer's 100.
+The handlers' own refusals are only tested, and a full disk or memory can still refuse a valid change.
 
 **What's shown** (src/routes.stet, src/replies.stet, src/state.stet)
 - `GET /roofs/{serial}` succeeds for nobody but the desk, the installer and the owner, and
@@ -94,6 +95,8 @@ saved.
 - **P3** and **P4:** simultaneous callers, kills, power failures and a failing disk, in simulation
   (src/promises.tests), and a kill of the built program under load (test/kill_under_load.py). Drawn
   races have to give the replies of calls that are made one at a time (src/against_model.tests).
+- That a claim which is resent at the same moment, or after a kill or a power failure, is filed
+  exactly once (src/promises.tests).
 - That exactly one caller wins a race for the last place under a cap, and the rest get `limit`.
   test/race_for_the_caps.py tries four caps on the built program. The cap of 100,000 roofs is raced
   in slow/fill_to_the_caps.py, which has to be run by hand.
@@ -106,4 +109,8 @@ saved.
   many claims it has. How long a reply takes isn't tested.
 - That a browser's cookies and origin don't let a stranger in, or keep out a call that's labelled as
   JSON (src/main.tests).
+- That someone who has left TOKENS can be decertified, and that any other use of their name is
+  `malformed` (src/routes.tests, src/against_model.tests).
+- That the server starts with just the names that can be certified. src/main.tests tries short names
+  made of dots, slashes and other pieces that have a meaning in a path.
 - That each rule on saved data refuses a bad change (src/state.tests).
