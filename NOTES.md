@@ -1,12 +1,7 @@
 # Notes
 
 ## Open questions about the spec
-- **What becomes of the roofs of someone whose name is no longer allowed?** Data in which `a/../b`
-  owns a roof still opens, but only once that name has left TOKENS. Then nobody can claim on the roof
-  or transfer it, as for anyone who has left. The spec has no way to rename a person.
-- **Should the server give a name that makes TOKENS unreadable?** For one that's too long or has a
-  control character, say, it refuses to start and only says what form TOKENS takes. When the pairs
-  are badly formed, what looks like a name might hold a token.
+None.
 
 ## What must always hold
 1. A roof never pays out more than its installed price, and `paid` is the sum of its payouts. An
