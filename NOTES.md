@@ -1,25 +1,31 @@
 # Notes
 
 ## Open questions about the spec
-None.
+- **May a seller's payout tell them that the price has run out?** A seller is to see nothing of the
+  roof but their own claims. Yet if one of those, or its appeal, pays less than its rate, they can
+  work out how much of the price the buyer's claims had taken. The payout is shown all the same.
 
 ## What must always hold
-1. A roof never pays out more than its installed price, and `paid` is the sum of its payouts. An
-   approval pays all that's covered, as far as the price goes.
+1. A roof never pays out more than its installed price, and `paid` is the sum of its claims' and
+   appeals' payouts. A claim and its appeal together pay exactly the claim's rate on the amount last
+   allowed, as far as the price goes, and never more than `covered`.
 2. A claim is covered at exactly the rate for the roof's age on the claim's date, and never for more
    than the repair cost.
-3. A claim is decided once, by the desk, and the decision never changes.
+3. A claim is decided once, by the desk, and the decision never changes, even on appeal.
 4. Only a certified installer registers a roof, and only its owner transfers it or claims on it. A
    roof starts with no claims or transfers.
 5. A warranty survives one transfer. After the second, it takes no new claim and no transfer.
-6. Only the desk, the installer and the current owner can see a roof. Others can only learn that it
-   exists, and how many claims it has.
+6. Only the desk, the installer and the current owner can see a roof. Someone who has sold it sees
+   their own claims on it. Beyond that, others can only learn that it exists, and how many claims it
+   has.
 7. What the server has acknowledged is never lost, and a refused call changes nothing.
 8. No cap is ever passed, even when callers race for the last place.
 9. However often a claimant sends a claim with one reference, even at the same moment or across a
    restart, the roof gets it at most once.
 10. Void roofs never count toward the 10,000 that someone may own, and a seller's claims never count
     toward the buyer's 100.
+11. A claim is appealed at most once, by its claimant, and its appeal is decided at most once, by the
+    desk, even in a race. No appeal takes money back.
 
 ## Other rules that a user would notice
 - If a body repeats a field, the last value counts. A body that begins with a byte-order mark, or
@@ -30,6 +36,13 @@ None.
 - An `idempotency-key` header is ignored. Only its `reference` marks a claim as a repeat.
 - Certifying someone who is certified already succeeds, even at the cap of 1,000.
 - A claim whose covered amount rounds down to 0 is still filed.
+- A decision that has `allowed` and no `reason` is `missing`, even if it's a denial or `allowed` is
+  null. An `allowed` that's out of range is `malformed`, even if the claim or appeal couldn't be decided.
+- `in_full` goes by the claim's own `allowed`. So appealing again is `duplicate`, even after an appeal
+  that allowed the whole cost. A claim that was allowed in full is `in_full`, even if the price cut
+  its payout.
+- A `reason` or `grounds` is measured after its JSON escapes are read, and is kept as it was sent, even
+  if it's all spaces. Half of a surrogate pair is `malformed`.
 - The server reads TOKENS when it starts. Whoever is next given a name gets its roofs and claims, and
   its certification unless the desk has removed that.
 - A failure that the spec doesn't list keeps its HTTP status, and its word is `full` (507),
