@@ -4,7 +4,7 @@ import json
 import random { Rng }
 import tasks
 import server/scenarios { Reply, power_loss, start }
-import ./model { Action, Answer, Flaw, Model, Request, date_text }
+import ./model { Action, Answer, Decision, Flaw, Model, Request, date_text }
 import ./scenes { client, restart_with_people, with_server }
 
 with scenarios
@@ -16,6 +16,7 @@ const amounts: List<Int> = [0, 1, 19, 600, 600, 1_001, 1_000_000_000, 1_000_000_
 const installations: List<Int> = [2020_02_29, 2020_03_01, 2019_12_31]
 const repairs: List<Int> = [2020_02_29, 2021_02_28, 2021_03_01, 2024_02_29, 2039_12_31, 2040_02_29]
 const references: List<Text?> = [none, none, none, "INV-7", "INV-7", "INV-7", "inv-7", "INV 7"]
+const remarks: List<Text> = ["Gutters", "Flashing", "See \"é\"", " ", "Hail", "Two\nlines"]
 
 fn pick<T: Copy + Owned>(edit rng: Rng, choices: [T]) -> T { choices[rng.below(choices.size)] }
 
@@ -27,6 +28,8 @@ fn draw(edit rng: Rng, model: Model) -> Request {
   installer = model.certified.keys().first() else "ann"
   number = rng.below(model.claims.count(one => one.serial == serial) + 1) + 1
   is_yes = rng.below(4) > 0
+  remark = pick(edit rng, remarks)
+  reason = if rng.below(3) > 0 { some(remark) } else { none }
   var request = match rng.below(16) {
     0 | 1 => Request { caller: "desk", action: :certify(person, is_yes) }
     2..=4 => Request {
@@ -39,7 +42,10 @@ fn draw(edit rng: Rng, model: Model) -> Request {
       caller: owner,
       action: :file(serial, pick(edit rng, repairs), amount, pick(edit rng, references)),
     }
-    12..=14 => Request { caller: "desk", action: :decide(serial, number, is_yes) }
+    12..=14 => Request {
+      caller: "desk",
+      action: :decide(serial, number, Decision { approve: is_yes, reason }),
+    }
     else => Request { caller: "desk", action: :list_pending }
   }
 
@@ -68,8 +74,11 @@ fn send(request: Request) -> Reply {
       if reference is some(given) { repair = repair.put("reference", given) }
       ("POST", "/roofs/{serial}/claims", repair)
     }
-    :decide(serial, number, approve) =>
-      ("POST", "/roofs/{serial}/claims/{number}/decision", fields.put("approve", approve))
+    :decide(serial, number, decision) => {
+      var verdict = fields.put("approve", decision.approve)
+      if decision.reason is some(given) { verdict = verdict.put("reason", given) }
+      ("POST", "/roofs/{serial}/claims/{number}/decision", verdict)
+    }
     :list_pending => ("GET", "/pending", fields)
   }
 

@@ -3,7 +3,7 @@
 import json
 import time { Date }
 import ./refusal { Refusal }
-import ./roof { Cents, Serial }
+import ./roof { Cents, Remark, Serial }
 
 // A JSON object that has all the fields that its route requires.
 pub type Fields { doc: json.Doc }
@@ -31,6 +31,12 @@ pub fn Fields.date(self, name: Str) -> Date { Date.parse(@text(name)) else fail 
 
 pub fn Fields.serial(self, name: Str) -> Serial {
   Serial.of(@text(name)) else fail Refusal.malformed
+}
+
+pub fn Fields.remark(self, name: Str) -> Remark {
+  // Half of a surrogate pair has no UTF-8, and `text` would put U+FFFD in its place.
+  if json.has_lone_surrogate(@doc.at(name).json()) { fail Refusal.malformed }
+  Remark.of(@text(name)) else fail Refusal.malformed
 }
 
 pub fn Fields.cents(self, name: Str) -> Cents {

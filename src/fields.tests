@@ -61,3 +61,32 @@ test "a serial is 1 to 40 ASCII letters, digits or hyphens" {
 
   expect holding("1").serial("it") fails :malformed
 }
+
+fn remark(value: Str) -> Remark { holding(value).remark("it") }
+
+test "a reason or grounds is 1 to 300 bytes, with no ASCII control character" {
+  for text in [" ", "~", `"\ud800"`, "x".repeat(300), "é".repeat(150), "\u{80}\u{fffd}"] {
+    expect remark(json.quote(text)) == text
+  }
+
+  for text in ["", "x".repeat(301), "é".repeat(150) + "x"] {
+    expect remark(json.quote(text)) fails :malformed
+  }
+
+  for code in 0..128 {
+    escaped = "\"a\\u{code.hex(4)}\""
+    if code < 32 or code == 127 {
+      expect remark(escaped) fails :malformed
+    } else {
+      expect remark(escaped).size == 2
+    }
+  }
+
+  for value in ["null", "7", "true", `["a"]`] { expect remark(value) fails :malformed }
+}
+
+test "a reason or grounds is measured after its escapes are read, and has to be UTF-8" {
+  expect remark("\"{`\ud83c\udfe0`.repeat(75)}\"") == "🏠".repeat(75)
+  expect remark(each(`"\ud83c"`, `"a\udfe0"`, `"\udfe0\ud83c"`)) fails :malformed
+  expect Fields(concat([`{"it":"`, [0xff], `"}`]), ["it"]) fails :malformed
+}

@@ -9,8 +9,10 @@ pub type Action =
   | show(Text)
   | transfer(Text, Text)
   | file(Text, Int, Int, Text?)  // serial, date, cost, reference
-  | decide(Text, Int, Bool)
+  | decide(Text, Int, Decision)
   | list_pending
+
+pub data Decision { approve: Bool, reason: Text? = none }
 
 pub type Flaw = lacks_fields | not_an_object
 
@@ -31,6 +33,7 @@ pub data PlainClaim {
   percent: Int,
   covered: Int,
   status: Text = "pending",
+  reason: Text? = none,
   payout: Int = 0,
 }
 
@@ -82,7 +85,7 @@ fn Model.carry_out(edit self, request: Request) -> Answer {
       ok(@roof_json(serial))
     }
     :file(serial, date, cost, reference) => @file(request, serial, date, cost, reference)
-    :decide(serial, number, approve) => @decide(request, serial, number, approve)
+    :decide(serial, number, decision) => @decide(request, serial, number, decision)
     :list_pending => {
       refuse_if(caller != "desk", 403, "forbidden")
       pending = @claims.filter(one => one.status == "pending").first_items(100).map(claim_json)
@@ -128,13 +131,21 @@ fn Model.file(
   Answer { status: 201, body: claim_json(filed) }
 }
 
-fn Model.decide(edit self, request: Request, serial: Str, number: Int, approve: Bool) -> Answer {
+fn Model.decide(
+  edit self,
+  request: Request,
+  serial: Str,
+  number: Int,
+  decision: Decision,
+) -> Answer {
+  Decision { approve, reason } = decision
   left = @roof(serial).price - @paid(serial)
   edit filed = @claims.first_where(one => one.serial == serial and one.number == number)
     else fail Refused { status: 404, word: "not_found" }
-  admit(request, request.caller == "desk", true)
+  admit(request, request.caller == "desk", reason.map(is_remark) else true)
   refuse_if(filed.status != "pending", 409, "decided")
   filed.status = if approve { "approved" } else { "denied" }
+  filed.reason = reason
   if approve { filed.payout = min(filed.covered, left) }
   ok(claim_json(filed))
 }
@@ -158,6 +169,10 @@ fn is_money(cents: Int) -> Bool { 1 <= cents <= 1_000_000_000 }
 
 fn has_serial_form(text: Str) -> Bool {
   1 <= text.size <= 40 and text.bytes.all(c => c is 'a'..='z' | 'A'..='Z' | '0'..='9' | '-')
+}
+
+fn is_remark(text: Str) -> Bool {
+  1 <= text.size <= 300 and not text.bytes.any(c => c is 0..=31 | 127)
 }
 
 fn anniversary(installed: Int, years: Int) -> Int {
@@ -201,6 +216,7 @@ fn claim_json(filed: PlainClaim) -> Text {
     .put("percent", filed.percent)
     .put("covered", filed.covered)
     .put("status", filed.status)
+    .put("reason", filed.reason)
     .put("payout", filed.payout)
     .finish()
 }

@@ -73,6 +73,7 @@ pub data ClaimReply {
   percent: Int,
   covered: Int,
   status: Status,
+  reason: Text?,
   payout: Int,
 }
 
@@ -91,6 +92,7 @@ pub fn ClaimReply.new(serial: Str, number: Int, shown: Claim) -> ClaimReply {
     percent: shown.percent,
     covered: shown.covered,
     status: shown.status,
+    reason: shown.reason,
     payout: shown.payout,
   }
 }
@@ -105,6 +107,7 @@ spec fn ClaimReply.shows(self, serial: Str, number: Int, filed: Claim) -> Bool {
     and @percent == filed.percent
     and @covered == filed.covered
     and @status == filed.status
+    and @reason == filed.reason
     and @payout == filed.payout
 }
 

@@ -14,6 +14,9 @@ pub type Serial = Text
 // A claimant's own name for a repair, such as its invoice's number.
 pub type Reference = Serial
 
+// The desk's reason for a decision, or a claimant's grounds for an appeal.
+pub type Remark = Text where 1 <= it.size <= 300 and it.bytes.all(c => c >= ' ' and c != 0x7f)
+
 pub type Transfers = Int where 0 <= it <= 2
 
 // What's settled at registration.
@@ -28,6 +31,7 @@ pub data Claim {
   percent: Percent,
   covered: Natural,
   status: Status = :pending,
+  reason: Remark? = none,
   payout: Natural = 0,
 }
 
@@ -140,9 +144,10 @@ pub spec fn Roof.keeps_other_claims(self, was: Roof, number: Int) -> Bool {
 }
 
 // R6. A claim that's pending can be decided even after the roof is void.
-pub fn Roof.decide(edit self, number: Int, approve: Bool) {
+pub fn Roof.decide(edit self, number: Int, approve: Bool, reason: Remark?) {
   claim succeeds == (old self).has_pending(number)
   claim @keeps_other_claims(old self, number)
+  claim if succeeds { @claims[number - 1].reason == reason }
   claim if succeeds and approve {
     @claims[number - 1].status == :approved
       and @claims[number - 1].payout == min(@claims[number - 1].covered, @terms.price - old @paid)
@@ -165,4 +170,6 @@ pub fn Roof.decide(edit self, number: Int, approve: Bool) {
     if status != :pending { fail Refusal.decided }
     @claims[number - 1].status = :denied
   }
+
+  @claims[number - 1].reason = reason
 }

@@ -103,8 +103,10 @@ fn decide_claim(
     wanted = claim_number(number)
     _ = state.roof(serial).numbered(wanted)  // An unknown claim comes ahead of a wrong caller.
     if not is_desk(user) { fail Refusal.forbidden }
-    approve = Fields(body.bytes, ["approve"]).bool("approve")
-    http.json_of(200, ClaimReply(serial, wanted, state.decide(serial, wanted, approve)))
+    sent = Fields(body.bytes, ["approve"])
+    reason = if sent.has("reason") { some(sent.remark("reason")) } else { none }
+    decided = state.decide(serial, wanted, sent.bool("approve"), reason)
+    http.json_of(200, ClaimReply(serial, wanted, decided))
   })
 }
 

@@ -153,7 +153,7 @@ test "a claim takes the roof's next number, and the rate for its date" {
     expect first.status() == 201
     expect first.body
       == `{"serial":"R-1","number":1,"claimant":"bob","reference":null,"date":"2025-02-28",`
-        + `"cost":1001,"percent":80,"covered":800,"status":"pending","payout":0}`
+        + `"cost":1001,"percent":80,"covered":800,"status":"pending","reason":null,"payout":0}`
 
     second = file("bob", "R-1", 1_001, "2025-03-01")
     expect second.int_at("number") == 2 and second.int_at("percent") == 75
@@ -297,6 +297,21 @@ test "approvals pay until the price is reached, and then filing is exhausted" {
   })
 }
 
+test "an approval or a denial may give a reason, which stays with the claim" {
+  approve = each(true, false)
+  with_server(() => {
+    add_roof("R-1")
+    for _ in 0..2 { _ = file("bob", "R-1", 300) }
+    decided = decide("R-1", 1, approve, reason: "See the photos")
+    expect decided.text_at("reason") == "See the photos"
+    expect decide("R-1", 2, approve).json_at("reason") == "null"
+
+    expect outcome(decide("R-1", 1, approve, reason: "")) == "400 malformed"
+    expect outcome(decide("R-1", 1, approve, reason: "Second thoughts")) == "409 decided"
+    expect client("bob").get("/roofs/R-1").json_at("claims.0") == decided.body
+  })
+}
+
 test "a claim can't be decided again" {
   with_server(() => {
     add_roof("R-1")
@@ -321,7 +336,9 @@ test "deciding is refused as not found, forbidden, missing and malformed, all ah
     path = "/roofs/R-1/claims/1/decision"
     expect outcome(bob.post(path, `{}`)) == "403 forbidden"
     expect outcome(desk.post(path, `{}`)) == "400 missing"
+    expect outcome(desk.post(path, `{"reason":null}`)) == "400 missing"
     expect outcome(desk.post(path, `{"approve":null}`)) == "400 malformed"
+    expect outcome(desk.post(path, `{"approve":true,"reason":null}`)) == "400 malformed"
   })
 }
 

@@ -66,7 +66,8 @@ pub fn file(
   client(caller).post("/roofs/{serial}/claims", body.finish())
 }
 
-pub fn decide(serial: Str, number: Int, approve: Bool) -> Reply {
-  body = json.object().put("approve", approve).finish()
-  client("desk").post("/roofs/{serial}/claims/{number}/decision", body)
+pub fn decide(serial: Str, number: Int, approve: Bool, reason: Str? = none) -> Reply {
+  var body = json.object().put("approve", approve)
+  if reason is some(given) { body = body.put("reason", given) }
+  client("desk").post("/roofs/{serial}/claims/{number}/decision", body.finish())
 }

@@ -6,7 +6,7 @@ import server/saved_state { Tx }
 import server/store
 import ./coverage { Status }
 import ./refusal { Refusal }
-import ./roof { Cents, Claim, Reference, Roof, Serial }
+import ./roof { Cents, Claim, Reference, Remark, Roof, Serial }
 
 const max_installers = 1_000
 const max_roofs = 100_000
@@ -169,11 +169,18 @@ pub fn State.file(
 }
 
 // Returns the claim as it is afterward.
-pub fn State.decide(edit self, serial: Str, number: Int, approve: Bool) -> Claim {
+pub fn State.decide(
+  edit self,
+  serial: Str,
+  number: Int,
+  approve: Bool,
+  reason: Remark? = none,
+) -> Claim {
   claim succeeds == ((old @roofs).row(serial) is some(was) and was.has_pending(number))
   claim @only_roof_changed(old self, serial)
   claim if succeeds {
     result.status == (if approve { Status.approved } else { :denied })
+      and result.reason == reason
       and @has_claim(serial, number, result)
   }
 
@@ -182,7 +189,7 @@ pub fn State.decide(edit self, serial: Str, number: Int, approve: Bool) -> Claim
   }
 
   var roof = @roof(serial)
-  roof.decide(number, approve)
+  roof.decide(number, approve, reason)
   @roofs.put(serial, roof)
   roof.numbered(number)
 }

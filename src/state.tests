@@ -290,6 +290,12 @@ test "a new claim is covered at the rate for its date" {
   expect not allows_claims(with_one_roof(), "bob", [wrong])
 }
 
+test "a reason comes with the decision, and never changes" {
+  before = with_claim(5, each(none, true, false))
+  reworded = Claim { ..before.roof("R-1").claims[0], reason: "Second thoughts" }
+  expect not allows_claims(before, "desk", [reworded])
+}
+
 fn approved(filed: Claim, payout: Int) -> Claim { Claim { ..filed, status: :approved, payout } }
 
 test "an approval pays what's covered, as far as the price goes" {

@@ -194,5 +194,7 @@ fn is_repeat(filed: Claim, earlier: Claim) -> Bool {
 }
 
 fn is_decision(was: Claim, now: Claim) -> Bool {
-  was.status == :pending and now == Claim { ..was, status: now.status, payout: now.payout }
+  was.status == :pending
+    and now.status != :pending
+    and now == Claim { ..was, status: now.status, reason: now.reason, payout: now.payout }
 }
