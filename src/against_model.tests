@@ -13,6 +13,7 @@ with scenarios
 const people: List<Text> = ["desk", "ann", "ann", "bob", "bob", "cat", "cat", "eve"]
 const serials: List<Text> = ["R-1", "R-2", "r-1"]
 const amounts: List<Int> = [0, 1, 19, 600, 600, 1_001, 1_000_000_000, 1_000_000_001]
+const parts: List<Int> = [0, 1, 1, 7, 19, 19, 333, 599, 600, 601, 1_000_000_000]
 const installations: List<Int> = [2020_02_29, 2020_03_01, 2019_12_31]
 const repairs: List<Int> = [2020_02_29, 2021_02_28, 2021_03_01, 2024_02_29, 2039_12_31, 2040_02_29]
 const references: List<Text?> = [none, none, none, "INV-7", "INV-7", "INV-7", "inv-7", "INV 7"]
@@ -20,21 +21,24 @@ const remarks: List<Text> = ["Gutters", "Flashing", "See \"é\"", " ", "Hail", "
 
 fn pick<T: Copy + Owned>(edit rng: Rng, choices: [T]) -> T { choices[rng.below(choices.size)] }
 
-// Most requests come from someone who may make them, or a run would seldom get far.
+// Most requests are about a roof that exists, and come from someone who may make them, or a run
+// would seldom get far.
 fn draw(edit rng: Rng, model: Model) -> Request {
-  (serial, person, amount) =
+  (any_serial, person, amount) =
     (pick(edit rng, serials), pick(edit rng, people), pick(edit rng, amounts))
+  serial = pick(edit rng, model.roofs.keys() + model.roofs.keys() + [any_serial])
   owner = model.roofs.get(serial)?.owner else "bob"
   installer = model.certified.keys().first() else "ann"
   number = rng.below(model.claims.count(one => one.serial == serial) + 1) + 1
   is_yes = rng.below(4) > 0
   remark = pick(edit rng, remarks)
   reason = if rng.below(3) > 0 { some(remark) } else { none }
+  allowed = if rng.below(2) == 0 { some(pick(edit rng, parts)) } else { none }
   var request = match rng.below(16) {
     0 | 1 => Request { caller: "desk", action: :certify(person, is_yes) }
     2..=4 => Request {
       caller: installer,
-      action: :register(serial, person, amount, pick(edit rng, installations)),
+      action: :register(any_serial, person, amount, pick(edit rng, installations)),
     }
     5 => Request { caller: pick(edit rng, people), action: :show(serial) }
     6 | 7 => Request { caller: owner, action: :transfer(serial, person) }
@@ -44,7 +48,7 @@ fn draw(edit rng: Rng, model: Model) -> Request {
     }
     12..=14 => Request {
       caller: "desk",
-      action: :decide(serial, number, Decision { approve: is_yes, reason }),
+      action: :decide(serial, number, Decision { approve: is_yes, allowed, reason }),
     }
     else => Request { caller: "desk", action: :list_pending }
   }
@@ -76,6 +80,7 @@ fn send(request: Request) -> Reply {
     }
     :decide(serial, number, decision) => {
       var verdict = fields.put("approve", decision.approve)
+      if decision.allowed is some(given) { verdict = verdict.put("allowed", given) }
       if decision.reason is some(given) { verdict = verdict.put("reason", given) }
       ("POST", "/roofs/{serial}/claims/{number}/decision", verdict)
     }

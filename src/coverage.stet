@@ -40,7 +40,15 @@ pub fn covered(age: Natural, cost: Natural) -> Natural {
   claim result == cost * max(0, 100 - 5 * age) / 100
   claim result <= cost
 
-  Int(i128(cost) * percent(age) / 100)
+  share(cost, percent(age))
+}
+
+// The part of an amount that the warranty bears at this rate, rounded down.
+pub fn share(amount: Natural, rate: Percent) -> Natural {
+  claim never panics
+  claim result == amount * rate / 100
+
+  Int(i128(amount) * rate / 100)
 }
 
 pub type Status = pending | approved | denied
@@ -48,21 +56,19 @@ pub type Status = pending | approved | denied
 // `paid` is the roof's new total.
 pub data Approval { payout: Natural, paid: Natural }
 
-// R6 and P2. Returns none if the claim has been decided.
-pub fn approval(price: Natural, paid: Natural, covered: Natural, status: Status) -> Approval? {
+// R6 and P2. `due` is the share of the allowed amount. Returns none if the claim has been decided.
+pub fn approval(price: Natural, paid: Natural, due: Natural, status: Status) -> Approval? {
   require paid <= price
   claim never panics
   claim (result is not none) == (status == :pending)
   claim if result is some(approved) {
-    approved.payout == min(covered, price - paid) and approved.paid == paid + approved.payout
+    approved.payout == min(due, price - paid) and approved.paid == paid + approved.payout
   }
 
-  // Nothing is paid beyond the price or the cover, and nothing is taken back.
-  claim if result is some(approved) {
-    paid <= approved.paid <= price and approved.payout <= covered
-  }
+  // Nothing is paid beyond the price or what's due, and nothing is taken back.
+  claim if result is some(approved) { paid <= approved.paid <= price and approved.payout <= due }
 
   if status != :pending { return none }
-  payout = min(covered, price - paid)
+  payout = min(due, price - paid)
   Approval { payout, paid: paid + payout }
 }

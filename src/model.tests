@@ -12,7 +12,7 @@ pub type Action =
   | decide(Text, Int, Decision)
   | list_pending
 
-pub data Decision { approve: Bool, reason: Text? = none }
+pub data Decision { approve: Bool, allowed: Int? = none, reason: Text? = none }
 
 pub type Flaw = lacks_fields | not_an_object
 
@@ -33,6 +33,7 @@ pub data PlainClaim {
   percent: Int,
   covered: Int,
   status: Text = "pending",
+  allowed: Int? = none,
   reason: Text? = none,
   payout: Int = 0,
 }
@@ -138,15 +139,20 @@ fn Model.decide(
   number: Int,
   decision: Decision,
 ) -> Answer {
-  Decision { approve, reason } = decision
+  Decision { approve, allowed, reason } = decision
   left = @roof(serial).price - @paid(serial)
   edit filed = @claims.first_where(one => one.serial == serial and one.number == number)
     else fail Refused { status: 404, word: "not_found" }
-  admit(request, request.caller == "desk", reason.map(is_remark) else true)
+  admit(request, request.caller == "desk", true)
+  refuse_if(allowed is not none and reason is none, 400, "missing")
+  refuse_if(allowed is some(part) and not (approve and 1 <= part <= filed.cost), 400, "malformed")
+  refuse_if(reason is some(text) and not is_remark(text), 400, "malformed")
   refuse_if(filed.status != "pending", 409, "decided")
   filed.status = if approve { "approved" } else { "denied" }
   filed.reason = reason
-  if approve { filed.payout = min(filed.covered, left) }
+  accepted = if approve { allowed else filed.cost } else { 0 }
+  filed.allowed = accepted
+  filed.payout = min(accepted * filed.percent / 100, left)
   ok(claim_json(filed))
 }
 
@@ -216,6 +222,7 @@ fn claim_json(filed: PlainClaim) -> Text {
     .put("percent", filed.percent)
     .put("covered", filed.covered)
     .put("status", filed.status)
+    .put("allowed", filed.allowed)
     .put("reason", filed.reason)
     .put("payout", filed.payout)
     .finish()

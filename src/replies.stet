@@ -73,6 +73,7 @@ pub data ClaimReply {
   percent: Int,
   covered: Int,
   status: Status,
+  allowed: Int?,
   reason: Text?,
   payout: Int,
 }
@@ -92,6 +93,7 @@ pub fn ClaimReply.new(serial: Str, number: Int, shown: Claim) -> ClaimReply {
     percent: shown.percent,
     covered: shown.covered,
     status: shown.status,
+    allowed: if shown.status == :pending { none } else { shown.allowed() },
     reason: shown.reason,
     payout: shown.payout,
   }
@@ -107,6 +109,11 @@ spec fn ClaimReply.shows(self, serial: Str, number: Int, filed: Claim) -> Bool {
     and @percent == filed.percent
     and @covered == filed.covered
     and @status == filed.status
+    and match filed.status {
+      :pending => @allowed is none
+      :approved => @allowed == filed.cost - filed.disallowed
+      :denied => @allowed == 0
+    }
     and @reason == filed.reason
     and @payout == filed.payout
 }

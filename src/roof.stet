@@ -31,8 +31,16 @@ pub data Claim {
   percent: Percent,
   covered: Natural,
   status: Status = :pending,
+  // The part of the cost that an approval left out. It's stored in place of the allowed amount,
+  // so that an approval from before there were such amounts reads as allowing the whole cost.
+  disallowed: Natural = 0,
   reason: Remark? = none,
   payout: Natural = 0,
+}
+
+// The part of the cost that the desk accepted, which is 0 unless it approved the claim.
+pub fn Claim.allowed(self) -> Int {
+  if @status == :approved { @cost - @disallowed } else { 0 }
 }
 
 pub type Roof {
@@ -48,6 +56,10 @@ pub type Roof {
   // Only an approved claim is paid, and never for more than the repair cost.
   claim every one in @claims {
     one.payout <= one.covered <= one.cost and (one.status == :approved or one.payout == 0)
+  }
+
+  claim every one in @claims {
+    one.covered == one.cost * one.percent / 100 and one.disallowed < one.cost
   }
 
 pub Roof is store.Row, Equal
@@ -143,30 +155,44 @@ pub spec fn Roof.keeps_other_claims(self, was: Roof, number: Int) -> Bool {
     and every i in 0..@claims.size { i + 1 == number or @claims[i] == was.claims[i] }
 }
 
+// Only an approval may say how much it allows, and that's at most the cost.
+pub spec fn Roof.takes_decision(self, number: Int, approve: Bool, allowed: Cents?) -> Bool {
+  @has_pending(number)
+    and (allowed is none or (approve and (allowed else 0) <= @claims[number - 1].cost))
+}
+
 // R6. A claim that's pending can be decided even after the roof is void.
-pub fn Roof.decide(edit self, number: Int, approve: Bool, reason: Remark?) {
-  claim succeeds == (old self).has_pending(number)
+pub fn Roof.decide(edit self, number: Int, approve: Bool, allowed: Cents?, reason: Remark?) {
+  require allowed is none or reason is not none
+  claim succeeds == (old self).takes_decision(number, approve, allowed)
   claim @keeps_other_claims(old self, number)
   claim if succeeds { @claims[number - 1].reason == reason }
   claim if succeeds and approve {
-    @claims[number - 1].status == :approved
-      and @claims[number - 1].payout == min(@claims[number - 1].covered, @terms.price - old @paid)
+    decided = @claims[number - 1]
+    decided.status == :approved
+      and decided.allowed() == (allowed else decided.cost)
+      and decided.payout == min(decided.allowed() * decided.percent / 100, @terms.price - old @paid)
   }
 
   claim if succeeds and not approve { @claims[number - 1].status == :denied }
 
-  // An owner is never paid less than they're covered for while some of the price is left.
-  claim if succeeds and approve and @paid < @terms.price {
+  // While some of the price is left, an owner whose whole bill is accepted gets all that's covered.
+  claim if succeeds and approve and allowed is none and @paid < @terms.price {
     @claims[number - 1].payout == @claims[number - 1].covered
   }
 
-  Claim { covered, status, .. } = @numbered(number)
+  Claim { cost, percent, status, .. } = @numbered(number)
   if approve {
-    approval = coverage.approval(@terms.price, @paid, covered, status) else fail Refusal.decided
+    accepted = allowed else cost
+    if accepted > cost { fail Refusal.malformed }
+    due = coverage.share(accepted, percent)
+    approval = coverage.approval(@terms.price, @paid, due, status) else fail Refusal.decided
     @claims[number - 1].status = :approved
+    @claims[number - 1].disallowed = cost - accepted
     @claims[number - 1].payout = approval.payout
     @paid = approval.paid
   } else {
+    if allowed is not none { fail Refusal.malformed }
     if status != :pending { fail Refusal.decided }
     @claims[number - 1].status = :denied
   }

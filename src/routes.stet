@@ -104,8 +104,10 @@ fn decide_claim(
     _ = state.roof(serial).numbered(wanted)  // An unknown claim comes ahead of a wrong caller.
     if not is_desk(user) { fail Refusal.forbidden }
     sent = Fields(body.bytes, ["approve"])
+    if sent.has("allowed") and not sent.has("reason") { fail Refusal.missing }
+    allowed = if sent.has("allowed") { some(sent.cents("allowed")) } else { none }
     reason = if sent.has("reason") { some(sent.remark("reason")) } else { none }
-    decided = state.decide(serial, wanted, sent.bool("approve"), reason)
+    decided = state.decide(serial, wanted, sent.bool("approve"), allowed, reason)
     http.json_of(200, ClaimReply(serial, wanted, decided))
   })
 }

@@ -153,7 +153,8 @@ test "a claim takes the roof's next number, and the rate for its date" {
     expect first.status() == 201
     expect first.body
       == `{"serial":"R-1","number":1,"claimant":"bob","reference":null,"date":"2025-02-28",`
-        + `"cost":1001,"percent":80,"covered":800,"status":"pending","reason":null,"payout":0}`
+        + `"cost":1001,"percent":80,"covered":800,"status":"pending","allowed":null,`
+        + `"reason":null,"payout":0}`
 
     second = file("bob", "R-1", 1_001, "2025-03-01")
     expect second.int_at("number") == 2 and second.int_at("percent") == 75
@@ -309,6 +310,55 @@ test "an approval or a denial may give a reason, which stays with the claim" {
     expect outcome(decide("R-1", 1, approve, reason: "")) == "400 malformed"
     expect outcome(decide("R-1", 1, approve, reason: "Second thoughts")) == "409 decided"
     expect client("bob").get("/roofs/R-1").json_at("claims.0") == decided.body
+  })
+}
+
+test "an approval pays the claim's rate on what it allows, as far as the price goes" {
+  (approve, sent, allowed, payout) = each<(Bool, Int?, Int, Int)>(
+    (true, 1, 1, 0),
+    (true, 1_001, 1_001, 700),
+    (true, 1_429, 1_429, 1_000),
+    (true, 2_000, 2_000, 1_000),
+    (true, none, 2_000, 1_000),
+    (false, none, 0, 0),
+  )
+
+  with_server(() => {
+    add_roof("R-1")
+    _ = file("bob", "R-1", 2_000, "2026-03-01")  // at 70%
+    decided = decide("R-1", 1, approve, sent, "Gutters")
+    expect decided.int_at("allowed") == allowed and decided.int_at("payout") == payout
+    expect decided.int_at("covered") == 1_400
+    expect client("bob").get("/roofs/R-1").int_at("paid") == payout
+  })
+}
+
+test "an allowed amount needs a reason and an approval, and is 1 to the cost, decided or not" {
+  with_server(() => {
+    add_roof("R-1")
+    _ = file("bob", "R-1", 600)
+    if each(true, false) { _ = decide("R-1", 1, true) }
+    (desk, path) = (client("desk"), "/roofs/R-1/claims/1/decision")
+    before = desk.get("/roofs/R-1")
+    for (approve, allowed) in [
+      ("false", "5"),
+      ("false", "0"),
+      ("false", "null"),
+      ("null", "5"),
+      ("true", "0"),
+      ("true", "-1"),
+      ("true", "601"),
+      ("true", "null"),
+      ("true", "5.0"),
+      ("true", `"5"`),
+    ] {
+      fields = "\"approve\":{approve},\"allowed\":{allowed}"
+      expect outcome(desk.post(path, "\{{fields}}")) == "400 missing"
+      expect outcome(desk.post(path, "\{{fields},\"reason\":\"Gutters\"}")) == "400 malformed"
+    }
+
+    expect outcome(decide("R-1", 1, true, allowed: 600)) == "400 missing"
+    expect desk.get("/roofs/R-1").body == before.body
   })
 }
 

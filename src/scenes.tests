@@ -66,8 +66,15 @@ pub fn file(
   client(caller).post("/roofs/{serial}/claims", body.finish())
 }
 
-pub fn decide(serial: Str, number: Int, approve: Bool, reason: Str? = none) -> Reply {
+pub fn decide(
+  serial: Str,
+  number: Int,
+  approve: Bool,
+  allowed: Int? = none,
+  reason: Str? = none,
+) -> Reply {
   var body = json.object().put("approve", approve)
+  if allowed is some(given) { body = body.put("allowed", given) }
   if reason is some(given) { body = body.put("reason", given) }
   client("desk").post("/roofs/{serial}/claims/{number}/decision", body.finish())
 }

@@ -174,12 +174,16 @@ pub fn State.decide(
   serial: Str,
   number: Int,
   approve: Bool,
+  allowed: Cents? = none,
   reason: Remark? = none,
 ) -> Claim {
-  claim succeeds == ((old @roofs).row(serial) is some(was) and was.has_pending(number))
+  require allowed is none or reason is not none
+  claim succeeds
+    == ((old @roofs).row(serial) is some(was) and was.takes_decision(number, approve, allowed))
   claim @only_roof_changed(old self, serial)
   claim if succeeds {
     result.status == (if approve { Status.approved } else { :denied })
+      and result.allowed() == (if approve { allowed else result.cost } else { 0 })
       and result.reason == reason
       and @has_claim(serial, number, result)
   }
@@ -189,7 +193,7 @@ pub fn State.decide(
   }
 
   var roof = @roof(serial)
-  roof.decide(number, approve, reason)
+  roof.decide(number, approve, allowed, reason)
   @roofs.put(serial, roof)
   roof.numbered(number)
 }

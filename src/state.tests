@@ -311,6 +311,15 @@ test "an approval pays what's covered, as far as the price goes" {
     == (payout == 400)
 }
 
+test "an approval of part of the cost gives a reason, and pays the rate on that part" {
+  var before = with_one_roof()
+  _ = before.file("R-1", at_80_percent.date, at_80_percent.cost)
+  payout = each(399, 400, 401, 800)
+  reason: Remark? = each(none, "Gutters")
+  in_part = Claim { ..approved(at_80_percent, payout), disallowed: 500, reason }
+  expect allows_claims(before, "desk", [in_part]) == (payout == 400 and reason is not none)
+}
+
 test "an expired or exhausted roof gets no new claim" {
   expired = Claim { ..at_80_percent, date: Date { ..new_year, year: 2040 }, percent: 0, covered: 0 }
   expect not allows_claims(with_one_roof(), "bob", [expired])

@@ -76,12 +76,17 @@ pub State is saved_state.Stored {
     pays_due = all_edits(before, after, (was, now) => {
       every i in 0..min(was.claims.size, now.claims.size) {
         not (was.claims[i].status == :pending and now.claims[i].status == :approved)
-          or now.claims[i].payout == min(was.claims[i].covered, was.terms.price - was.paid)
+          or now.claims[i].payout == min(
+            now.claims[i].allowed() * was.claims[i].percent / 100,
+            was.terms.price - was.paid,
+          )
       }
     })
 
-    kept_pays_due =
-      tx.keeps_rule("an approval pays what's covered, as far as the price goes", pays_due)
+    kept_pays_due = tx.keeps_rule(
+      "an approval pays the rate on what it allows, as far as the price goes",
+      pays_due,
+    )
     proved require kept_pays_due
 
     start_pending = all_new_claims(before, after, (_, filed) => filed.status == :pending)
@@ -193,8 +198,16 @@ fn is_repeat(filed: Claim, earlier: Claim) -> Bool {
     and filed.claimant == earlier.claimant
 }
 
+// An approval of just part of the cost has to give a reason.
 fn is_decision(was: Claim, now: Claim) -> Bool {
   was.status == :pending
     and now.status != :pending
-    and now == Claim { ..was, status: now.status, reason: now.reason, payout: now.payout }
+    and (now.status == :denied or now.allowed() == now.cost or now.reason is not none)
+    and now == Claim {
+      ..was,
+      status: now.status,
+      disallowed: now.disallowed,
+      reason: now.reason,
+      payout: now.payout,
+    }
 }
