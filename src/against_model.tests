@@ -34,7 +34,7 @@ fn draw(edit rng: Rng, model: Model) -> Request {
   remark = pick(edit rng, remarks)
   reason = if rng.below(3) > 0 { some(remark) } else { none }
   allowed = if rng.below(2) == 0 { some(pick(edit rng, parts)) } else { none }
-  var request = match rng.below(16) {
+  var request = match rng.below(18) {
     0 | 1 => Request { caller: "desk", action: :certify(person, is_yes) }
     2..=4 => Request {
       caller: installer,
@@ -50,6 +50,7 @@ fn draw(edit rng: Rng, model: Model) -> Request {
       caller: "desk",
       action: :decide(serial, number, Decision { approve: is_yes, allowed, reason }),
     }
+    15 | 16 => Request { caller: pick(edit rng, people), action: :show_claim(serial, number) }
     else => Request { caller: "desk", action: :list_pending }
   }
 
@@ -78,6 +79,7 @@ fn send(request: Request) -> Reply {
       if reference is some(given) { repair = repair.put("reference", given) }
       ("POST", "/roofs/{serial}/claims", repair)
     }
+    :show_claim(serial, number) => ("GET", "/roofs/{serial}/claims/{number}", fields)
     :decide(serial, number, decision) => {
       var verdict = fields.put("approve", decision.approve)
       if decision.allowed is some(given) { verdict = verdict.put("allowed", given) }

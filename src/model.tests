@@ -9,6 +9,7 @@ pub type Action =
   | show(Text)
   | transfer(Text, Text)
   | file(Text, Int, Int, Text?)  // serial, date, cost, reference
+  | show_claim(Text, Int)
   | decide(Text, Int, Decision)
   | list_pending
 
@@ -86,6 +87,12 @@ fn Model.carry_out(edit self, request: Request) -> Answer {
       ok(@roof_json(serial))
     }
     :file(serial, date, cost, reference) => @file(request, serial, date, cost, reference)
+    :show_claim(serial, number) => {
+      (roof, filed) = (@roof(serial), @numbered(serial, number))
+      viewers: List<Text> = ["desk", roof.installer, roof.owner, filed.claimant]
+      refuse_if(not viewers.has(caller), 403, "forbidden")
+      ok(claim_json(filed))
+    }
     :decide(serial, number, decision) => @decide(request, serial, number, decision)
     :list_pending => {
       refuse_if(caller != "desk", 403, "forbidden")
@@ -141,8 +148,7 @@ fn Model.decide(
 ) -> Answer {
   Decision { approve, allowed, reason } = decision
   left = @roof(serial).price - @paid(serial)
-  edit filed = @claims.first_where(one => one.serial == serial and one.number == number)
-    else fail Refused { status: 404, word: "not_found" }
+  edit filed = @numbered(serial, number)
   admit(request, request.caller == "desk", true)
   refuse_if(allowed is not none and reason is none, 400, "missing")
   refuse_if(allowed is some(part) and not (approve and 1 <= part <= filed.cost), 400, "malformed")
@@ -165,6 +171,11 @@ fn admit(request: Request, is_allowed: Bool, is_well_formed: Bool) {
 
 fn Model.roof(self, serial: Str) -> PlainRoof {
   @roofs.get(serial) else fail Refused { status: 404, word: "not_found" }
+}
+
+fn Model.numbered(self, serial: Str, number: Int) -> edit PlainClaim fails Refused {
+  @claims.first_where(one => one.serial == serial and one.number == number)
+    else fail Refused { status: 404, word: "not_found" }
 }
 
 fn Model.paid(self, serial: Str) -> Int {

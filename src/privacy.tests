@@ -1,5 +1,6 @@
-// What a roof holds makes no difference to anyone but the desk, its installer and its owner. The
-// spec does let others learn that its serial is used, and how many claims it has.
+// What a roof holds makes no difference to anyone but the desk, its installer and its owner, and a
+// seller who looks at their own claims. The spec does let others learn that its serial is used, and
+// how many claims it has.
 import server/scenarios { Reply, anonymous }
 import server/two_worlds
 import ./scenes { add_roof, certify, client, decide, file, roof_body, transfer, with_server }
@@ -46,6 +47,41 @@ test "another installer and owner can't tell what became of a roof" {
       for to in ["desk", "ann", "bob"] { _ = transfer("cat", serial, to) }
     }
 
-    worlds.also_get(["/roofs/R-1"])
+    worlds.also_get(["/roofs/R-1", "/roofs/R-1/claims/1"])
+  })
+}
+
+type BuyersSecret = cost | reason | exhaustion | voiding
+
+// Takes one of two courses with R-1, which Cat has bought. Each leaves her with claim 2.
+fn take_buyers_course(secret: BuyersSecret, is_first: Bool) -> Reply {
+  filed = file("cat", "R-1", if secret == :cost and is_first { 999 } else { 1_000 })
+  match secret {
+    :cost => filed
+    :reason => decide("R-1", 2, false, reason: if is_first { "Hail" } else { "Wind" })
+    :exhaustion => decide("R-1", 2, approve: is_first)
+    :voiding => if is_first { transfer("cat", "R-1", "ann") } else { filed }
+  }
+}
+
+test "a seller can't tell what became of a roof after the sale" {
+  set_time_limit(120s)
+  secret = each(BuyersSecret.all)
+  two_worlds.run(with_server, worlds => {
+    bob = client("bob")
+    add_roof("R-1")
+    _ = file("bob", "R-1", 5)
+    _ = decide("R-1", 1, false)
+    _ = transfer("bob", "R-1", "cat")
+    _ = worlds.secretly_either(
+      owner: client("desk"),
+      outsiders: [bob],
+      () => take_buyers_course(secret, true),
+      () => take_buyers_course(secret, false),
+    )
+
+    _ = file("bob", "R-1", 5)
+    _ = transfer("bob", "R-1", "cat")
+    worlds.also_get(["/roofs/R-1", "/roofs/R-1/claims/1", "/roofs/R-1/claims/2"])
   })
 }

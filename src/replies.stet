@@ -58,9 +58,12 @@ pub fn roof_for(viewer: Str, serial: Str, roof: Roof) -> RoofReply {
     fails Refusal.forbidden
   }
 
-  may_see = is_desk(viewer) or viewer == roof.terms.installer or viewer == roof.owner
-  if not may_see { fail Refusal.forbidden }
+  if not may_see(viewer, roof) { fail Refusal.forbidden }
   RoofReply(serial, roof)
+}
+
+fn may_see(viewer: Str, roof: Roof) -> Bool {
+  is_desk(viewer) or viewer == roof.terms.installer or viewer == roof.owner
 }
 
 pub data ClaimReply {
@@ -116,6 +119,25 @@ spec fn ClaimReply.shows(self, serial: Str, number: Int, filed: Claim) -> Bool {
     }
     and @reason == filed.reason
     and @payout == filed.payout
+}
+
+// Returns a claim's reply, if the viewer may see it.
+pub fn claim_for(viewer: Str, serial: Str, roof: Roof, number: Int) -> ClaimReply {
+  // So a seller is shown their own claims, and gets the same refusal for any of the buyer's.
+  claim if not 1 <= number <= roof.claims.size {
+    fails Refusal.not_found
+  } else if viewer == "desk"
+      or viewer == roof.terms.installer
+      or viewer == roof.owner
+      or viewer == roof.claims[number - 1].claimant {
+    succeeds and result.shows(serial, number, roof.claims[number - 1])
+  } else {
+    fails Refusal.forbidden
+  }
+
+  filed = roof.numbered(number)
+  if not (may_see(viewer, roof) or viewer == filed.claimant) { fail Refusal.forbidden }
+  ClaimReply(serial, number, filed)
 }
 
 pub data PendingReply is Json { claims: List<ClaimReply> }

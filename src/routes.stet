@@ -18,6 +18,7 @@ pub fn add_routes(edit router: http.Router<Text>) {
   router.read("GET /roofs/:serial", show_roof)
   router.write("POST /roofs/:serial/transfers", transfer_roof)
   router.write("POST /roofs/:serial/claims", file_claim)
+  router.read("GET /roofs/:serial/claims/:number", show_claim)
   router.write("POST /roofs/:serial/claims/:number/decision", decide_claim)
   router.read("GET /pending", list_pending)
 }
@@ -90,6 +91,17 @@ fn file_claim(caller: Caller, request: Request, serial: Str, body: Body) -> Resp
     (number, filed) = state.file(serial, sent.date("date"), sent.cents("cost"), reference)
     http.json_of(201, ClaimReply(serial, number, filed))
   })
+}
+
+fn show_claim(caller: Caller, request: Request, serial: Str, number: Str) -> ClaimReply {
+  replies.claim_for(
+    caller.id,
+    serial,
+    database.read(request, state => state.roof(serial)),
+    claim_number(number),
+  ) catch Refusal(refusal) {
+    fail refusal.to_error()
+  }
 }
 
 fn decide_claim(

@@ -277,6 +277,45 @@ test "filing is refused as not found, forbidden, missing, malformed and void, ah
   })
 }
 
+test "a claim is shown to the desk, the roof's installer and owner, and its claimant alone" {
+  with_people(["desk", "ann", "bob", "cat", "dan", "eve"], () => {
+    add_roof("R-1")
+    _ = file("bob", "R-1", 5)
+    _ = transfer("bob", "R-1", "cat")
+    _ = file("cat", "R-1", 6)
+    _ = decide("R-1", 1, false, reason: "Wear and tear")
+    expect_viewers(1, "desk ann bob cat")
+    expect_viewers(2, "desk ann cat")
+    expect outcome(client("bob").get("/roofs/R-1")) == "403 forbidden"
+
+    _ = transfer("cat", "R-1", "dan")
+    expect_viewers(1, "desk ann bob dan")
+    expect_viewers(2, "desk ann cat dan")
+  })
+}
+
+fn expect_viewers(number: Int, viewers: Str) {
+  shown = client("desk").get("/roofs/R-1").json_at("claims.{number - 1}")
+  for name in "desk ann bob cat dan eve".words() {
+    reply = client(name).get("/roofs/R-1/claims/{number}")
+    if viewers.contains(name) {
+      expect reply.status() == 200 and reply.body == shown
+    } else {
+      expect outcome(reply) == "403 forbidden"
+    }
+  }
+}
+
+test "an unknown claim is not found, ahead of forbidden" {
+  with_server(() => {
+    add_roof("R-1")
+    _ = file("bob", "R-1", 5)
+    for path in ["R-2/claims/1", "R-1/claims/0", "R-1/claims/2", "R-1/claims/01", "R-1/claims/1/"] {
+      expect outcome(client("cat").get("/roofs/{path}")) == "404 not_found"
+    }
+  })
+}
+
 test "approvals pay until the price is reached, and then filing is exhausted" {
   with_server(() => {
     add_roof("R-1")
