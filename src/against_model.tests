@@ -30,11 +30,14 @@ fn draw(edit rng: Rng, model: Model) -> Request {
   owner = model.roofs.get(serial)?.owner else "bob"
   installer = model.certified.keys().first() else "ann"
   number = rng.below(model.claims.count(one => one.serial == serial) + 1) + 1
+  claimant = model.claims.first_where(
+    one => one.serial == serial and one.number == number
+  )?.claimant else owner
   is_yes = rng.below(4) > 0
   remark = pick(edit rng, remarks)
   reason = if rng.below(3) > 0 { some(remark) } else { none }
   allowed = if rng.below(2) == 0 { some(pick(edit rng, parts)) } else { none }
-  var request = match rng.below(18) {
+  var request = match rng.below(21) {
     0 | 1 => Request { caller: "desk", action: :certify(person, is_yes) }
     2..=4 => Request {
       caller: installer,
@@ -51,6 +54,7 @@ fn draw(edit rng: Rng, model: Model) -> Request {
       action: :decide(serial, number, Decision { approve: is_yes, allowed, reason }),
     }
     15 | 16 => Request { caller: pick(edit rng, people), action: :show_claim(serial, number) }
+    17..=19 => Request { caller: claimant, action: :appeal(serial, number, remark) }
     else => Request { caller: "desk", action: :list_pending }
   }
 
@@ -86,6 +90,8 @@ fn send(request: Request) -> Reply {
       if decision.reason is some(given) { verdict = verdict.put("reason", given) }
       ("POST", "/roofs/{serial}/claims/{number}/decision", verdict)
     }
+    :appeal(serial, number, grounds) =>
+      ("POST", "/roofs/{serial}/claims/{number}/appeal", fields.put("grounds", grounds))
     :list_pending => ("GET", "/pending", fields)
   }
 
@@ -153,8 +159,9 @@ test "the drawn requests reach every kind of reply but a cap's and a large body'
 
   words =
     "unauthorized not_found forbidden missing malformed duplicate void expired exhausted decided"
+      + " undecided in_full"
   for word in words.words() { expect replies.contains("\"error\":\"{word}\"") }
-  for status in ["pending", "approved", "denied"] { expect replies.contains(status) }
+  for status in ["pending", "approved", "denied", "open"] { expect replies.contains(status) }
 }
 
 // ## Simultaneous callers

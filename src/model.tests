@@ -11,6 +11,7 @@ pub type Action =
   | file(Text, Int, Int, Text?)  // serial, date, cost, reference
   | show_claim(Text, Int)
   | decide(Text, Int, Decision)
+  | appeal(Text, Int, Text)  // serial, number, grounds
   | list_pending
 
 pub data Decision { approve: Bool, allowed: Int? = none, reason: Text? = none }
@@ -23,6 +24,14 @@ pub data Request { caller: Text, action: Action, flaw: Flaw? = none }
 pub data Answer { status: Int, body: Text }
 
 pub data PlainRoof { installer: Text, owner: Text, price: Int, installed: Int, transfers: Int = 0 }
+
+pub data PlainAppeal {
+  grounds: Text,
+  status: Text = "open",
+  allowed: Int? = none,
+  reason: Text? = none,
+  payout: Int = 0,
+}
 
 pub data PlainClaim {
   serial: Text,
@@ -37,6 +46,7 @@ pub data PlainClaim {
   allowed: Int? = none,
   reason: Text? = none,
   payout: Int = 0,
+  appeal: PlainAppeal? = none,
 }
 
 pub data Model {
@@ -94,6 +104,7 @@ fn Model.carry_out(edit self, request: Request) -> Answer {
       ok(claim_json(filed))
     }
     :decide(serial, number, decision) => @decide(request, serial, number, decision)
+    :appeal(serial, number, grounds) => @appeal(request, serial, number, grounds)
     :list_pending => {
       refuse_if(caller != "desk", 403, "forbidden")
       pending = @claims.filter(one => one.status == "pending").first_items(100).map(claim_json)
@@ -162,6 +173,16 @@ fn Model.decide(
   ok(claim_json(filed))
 }
 
+fn Model.appeal(edit self, request: Request, serial: Str, number: Int, grounds: Str) -> Answer {
+  edit filed = @numbered(serial, number)
+  admit(request, request.caller == filed.claimant, is_remark(grounds))
+  refuse_if(filed.appeal is not none, 409, "duplicate")
+  refuse_if(filed.status == "pending", 409, "undecided")
+  refuse_if(filed.allowed == filed.cost, 409, "in_full")
+  filed.appeal = PlainAppeal { grounds }
+  Answer { status: 201, body: claim_json(filed) }
+}
+
 // The spec's failures 4 to 6.
 fn admit(request: Request, is_allowed: Bool, is_well_formed: Bool) {
   refuse_if(not is_allowed, 403, "forbidden")
@@ -223,7 +244,7 @@ fn Model.roof_json(self, serial: Str) -> Text {
 }
 
 fn claim_json(filed: PlainClaim) -> Text {
-  json.object()
+  fields = json.object()
     .put("serial", filed.serial)
     .put("number", filed.number)
     .put("claimant", filed.claimant)
@@ -236,5 +257,16 @@ fn claim_json(filed: PlainClaim) -> Text {
     .put("allowed", filed.allowed)
     .put("reason", filed.reason)
     .put("payout", filed.payout)
+    .finish()
+  "{fields.trim_suffix("}")},\"appeal\":{filed.appeal.map(appeal_json) else "null"}}"
+}
+
+fn appeal_json(appeal: PlainAppeal) -> Text {
+  json.object()
+    .put("grounds", appeal.grounds)
+    .put("status", appeal.status)
+    .put("allowed", appeal.allowed)
+    .put("reason", appeal.reason)
+    .put("payout", appeal.payout)
     .finish()
 }

@@ -3,7 +3,9 @@
 // how many claims it has.
 import server/scenarios { Reply, anonymous }
 import server/two_worlds
-import ./scenes { add_roof, certify, client, decide, file, roof_body, transfer, with_server }
+import ./scenes {
+  add_roof, appeal, certify, client, decide, file, roof_body, transfer, with_server,
+}
 
 with scenarios
 
@@ -42,6 +44,7 @@ test "another installer and owner can't tell what became of a roof" {
     // The handlers read their own bodies, so the test can't make these up.
     _ = cat.post("/roofs", roof_body("R-1"))
     _ = cat.post("/roofs/R-1/claims/1/decision", `{"approve":true}`)
+    _ = appeal("cat", "R-1", 1)
     for serial in ["R-1", "R-2"] {
       for date in ["2019-01-01", "2021-01-01", "2041-01-01"] { _ = file("cat", serial, 5, date) }
       for to in ["desk", "ann", "bob"] { _ = transfer("cat", serial, to) }
@@ -82,6 +85,7 @@ test "a seller can't tell what became of a roof after the sale" {
 
     _ = file("bob", "R-1", 5)
     _ = transfer("bob", "R-1", "cat")
+    for number in 1..=2 { _ = appeal("bob", "R-1", number) }
     worlds.also_get(["/roofs/R-1", "/roofs/R-1/claims/1", "/roofs/R-1/claims/2"])
   })
 }

@@ -15,6 +15,8 @@ pub table Refusal | status: u16 {
   void            | 409
   expired         | 409
   exhausted       | 409
+  undecided       | 409
+  in_full         | 409
   decided         | 409
   limit           | 409
 }

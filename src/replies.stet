@@ -4,7 +4,7 @@ import time { Date }
 import ./coverage { Status }
 import ./people { is_desk }
 import ./refusal { Refusal }
-import ./roof { Claim, Roof }
+import ./roof { Appeal, Claim, Roof }
 
 pub data InstallerReply is Json { name: Text, certified: Bool }
 
@@ -79,6 +79,7 @@ pub data ClaimReply {
   allowed: Int?,
   reason: Text?,
   payout: Int,
+  appeal: AppealReply?,
 }
 
 pub ClaimReply is Json { writes_null = true }
@@ -99,6 +100,7 @@ pub fn ClaimReply.new(serial: Str, number: Int, shown: Claim) -> ClaimReply {
     allowed: if shown.status == :pending { none } else { shown.allowed() },
     reason: shown.reason,
     payout: shown.payout,
+    appeal: shown.appeal.map(appeal => AppealReply(appeal.value)),
   }
 }
 
@@ -119,7 +121,22 @@ spec fn ClaimReply.shows(self, serial: Str, number: Int, filed: Claim) -> Bool {
     }
     and @reason == filed.reason
     and @payout == filed.payout
+    and @appeal?.grounds == filed.appeal?.grounds
 }
+
+pub type AppealStatus = open
+
+pub data AppealReply {
+  grounds: Text,
+  status: AppealStatus = :open,
+  allowed: Int? = none,
+  reason: Text? = none,
+  payout: Int = 0,
+}
+
+pub AppealReply is Json { writes_null = true }
+
+fn AppealReply.new(appeal: Appeal) -> AppealReply { AppealReply { grounds: appeal.grounds } }
 
 // Returns a claim's reply, if the viewer may see it.
 pub fn claim_for(viewer: Str, serial: Str, roof: Roof, number: Int) -> ClaimReply {

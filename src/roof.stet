@@ -22,6 +22,11 @@ pub type Transfers = Int where 0 <= it <= 2
 // What's settled at registration.
 pub data Terms { installer: Text, price: Cents, installed: Date }
 
+pub data Appeal {
+  sequence: Int,  // Its place in the order of appealing, among the appeals on all roofs.
+  grounds: Remark,
+}
+
 pub data Claim {
   sequence: Int,  // Its place in the order of filing, among the claims on all roofs.
   claimant: Text,
@@ -36,6 +41,8 @@ pub data Claim {
   disallowed: Natural = 0,
   reason: Remark? = none,
   payout: Natural = 0,
+  // Behind a pointer, so that the many claims with none stay small.
+  appeal: Frozen<Appeal>? = none,
 }
 
 // The part of the cost that the desk accepted, which is 0 unless it approved the claim.
@@ -198,4 +205,25 @@ pub fn Roof.decide(edit self, number: Int, approve: Bool, allowed: Cents?, reaso
   }
 
   @claims[number - 1].reason = reason
+}
+
+pub spec fn Roof.takes_appeal(self, number: Int) -> Bool {
+  1 <= number <= @claims.size
+    and @claims[number - 1].status != :pending
+    and @claims[number - 1].allowed() < @claims[number - 1].cost
+    and @claims[number - 1].appeal is none
+}
+
+// R8. Nothing about the roof stands in the way, so a refusal tells a seller nothing about it.
+pub fn Roof.appeal(edit self, number: Int, grounds: Remark, sequence: Int) {
+  claim succeeds == (old self).takes_appeal(number)
+  claim @keeps_other_claims(old self, number)
+  claim @paid == old @paid
+  claim if succeeds { @claims[number - 1].appeal?.grounds == grounds }
+
+  filed = @numbered(number)
+  if filed.status == :pending { fail Refusal.undecided }
+  if filed.allowed() == filed.cost { fail Refusal.in_full }
+  if filed.appeal is not none { fail Refusal.duplicate }
+  @claims[number - 1].appeal = Frozen.of(Appeal { sequence, grounds })
 }

@@ -20,6 +20,7 @@ pub fn add_routes(edit router: http.Router<Text>) {
   router.write("POST /roofs/:serial/claims", file_claim)
   router.read("GET /roofs/:serial/claims/:number", show_claim)
   router.write("POST /roofs/:serial/claims/:number/decision", decide_claim)
+  router.write("POST /roofs/:serial/claims/:number/appeal", appeal_claim)
   router.read("GET /pending", list_pending)
 }
 
@@ -121,6 +122,21 @@ fn decide_claim(
     reason = if sent.has("reason") { some(sent.remark("reason")) } else { none }
     decided = state.decide(serial, wanted, sent.bool("approve"), allowed, reason)
     http.json_of(200, ClaimReply(serial, wanted, decided))
+  })
+}
+
+fn appeal_claim(
+  caller: Caller,
+  request: Request,
+  serial: Str,
+  number: Str,
+  body: Body,
+) -> Response {
+  change(request, caller, (state, user) => {
+    wanted = claim_number(number)
+    if user != state.roof(serial).numbered(wanted).claimant { fail Refusal.forbidden }
+    grounds = Fields(body.bytes, ["grounds"]).remark("grounds")
+    http.json_of(201, ClaimReply(serial, wanted, state.appeal(serial, wanted, grounds)))
   })
 }
 

@@ -154,7 +154,7 @@ test "a claim takes the roof's next number, and the rate for its date" {
     expect first.body
       == `{"serial":"R-1","number":1,"claimant":"bob","reference":null,"date":"2025-02-28",`
         + `"cost":1001,"percent":80,"covered":800,"status":"pending","allowed":null,`
-        + `"reason":null,"payout":0}`
+        + `"reason":null,"payout":0,"appeal":null}`
 
     second = file("bob", "R-1", 1_001, "2025-03-01")
     expect second.int_at("number") == 2 and second.int_at("percent") == 75

@@ -78,3 +78,8 @@ pub fn decide(
   if reason is some(given) { body = body.put("reason", given) }
   client("desk").post("/roofs/{serial}/claims/{number}/decision", body.finish())
 }
+
+pub fn appeal(caller: Str, serial: Str, number: Int, grounds: Str = "It was flashing") -> Reply {
+  body = json.object().put("grounds", grounds).finish()
+  client(caller).post("/roofs/{serial}/claims/{number}/appeal", body)
+}

@@ -21,6 +21,7 @@ pub type State {
   installers: store.Table<Text, Certificate> = store.Table(),
   roofs: store.Table<Text, Roof, store.InMemory, RoofIndexes> = store.Table(),  // by serial
   claims_filed: Int = 0,
+  appeals_filed: Int = 0,
 }
 
 pub State is store.Tables
@@ -142,6 +143,15 @@ spec fn State.has_claim(self, serial: Str, number: Int, filed: Claim) -> Bool {
     and roof.claims[number - 1] == filed
 }
 
+spec fn State.only_claim_changed(self, was: State, serial: Str, number: Int) -> Bool {
+  @only_roof_changed(was, serial)
+    and if was.roofs.row(serial) is some(earlier) {
+      @roofs.row(serial) is some(now) and now.keeps_other_claims(earlier, number)
+    } else {
+      true
+    }
+}
+
 // Returns the new claim, after its number.
 pub fn State.file(
   edit self,
@@ -180,16 +190,12 @@ pub fn State.decide(
   require allowed is none or reason is not none
   claim succeeds
     == ((old @roofs).row(serial) is some(was) and was.takes_decision(number, approve, allowed))
-  claim @only_roof_changed(old self, serial)
+  claim @only_claim_changed(old self, serial, number)
   claim if succeeds {
     result.status == (if approve { Status.approved } else { :denied })
       and result.allowed() == (if approve { allowed else result.cost } else { 0 })
       and result.reason == reason
       and @has_claim(serial, number, result)
-  }
-
-  claim if (old @roofs).row(serial) is some(was) {
-    @roofs.row(serial) is some(now) and now.keeps_other_claims(was, number)
   }
 
   var roof = @roof(serial)
@@ -224,4 +230,21 @@ pub fn State.pending(self) -> List<Waiting> {
   found.sort_by_int(waiting => waiting.filed.sequence)
   found.truncate(max_listed)
   found
+}
+
+// ## Appeals
+
+// Returns the claim as it is afterward.
+pub fn State.appeal(edit self, serial: Str, number: Int, grounds: Remark) -> Claim {
+  claim succeeds == ((old @roofs).row(serial) is some(was) and was.takes_appeal(number))
+  claim @only_claim_changed(old self, serial, number)
+  claim if succeeds {
+    result.appeal?.grounds == grounds and @has_claim(serial, number, result)
+  }
+
+  var roof = @roof(serial)
+  roof.appeal(number, grounds, @appeals_filed)
+  @appeals_filed += 1
+  @roofs.put(serial, roof)
+  roof.numbered(number)
 }

@@ -1,5 +1,5 @@
 import random
-import ./roof { Terms, forged }
+import ./roof { Appeal, Terms, forged }
 
 const new_year = Date { year: 2020, month: 1, day: 1 }
 
@@ -106,6 +106,7 @@ test "a claimant has at most 100 claims on a roof, however many its seller filed
   _ = state.decide("R-1", by_seller + 1, approve: false)  // A decided claim keeps its place.
   expect_no_more_claims(edit state, "cat")
   expect state.file("R-1", new_year, 1, "INV-1") fails :duplicate
+  _ = state.appeal("R-1", by_seller + 1, "Flashing")  // An appeal needs no place.
 
   _ = state.decide("R-1", by_seller + 100, approve: true)
   expect state.file("R-1", new_year, 1) fails :exhausted
@@ -263,6 +264,7 @@ fn allows_claims(before: State, caller: Str, claims: List<Claim>) -> Bool {
   allows(before, caller, state => {
     state.roofs.put("R-1", forged(state.roof("R-1"), claims))
     state.claims_filed += 1
+    state.appeals_filed += 1
   })
 }
 
@@ -348,4 +350,41 @@ test "a claimant uses a reference once on a roof" {
   reference: Reference? = each(none, "INV-7", "inv-7")
   claims = before.roof("R-1").claims + [Claim { ..at_80_percent, sequence: 1, claimant, reference }]
   expect allows_claims(before, claimant, claims) == (claimant == "cat" or reference != "INV-7")
+}
+
+fn appealed(filed: Claim, appeal: Appeal) -> Claim { Claim { ..filed, appeal: Frozen.of(appeal) } }
+
+const on_flashing = Appeal { sequence: 0, grounds: "Flashing" }
+
+test "only its claimant appeals a claim, after a decision that didn't allow it all" {
+  (caller, approve) = (each("ann", "bob", "cat", "desk"), each<Bool?>(none, true, false))
+  var before = with_claim(5, approve)
+  _ = before.transfer("R-1", "cat")
+  expect allows_claims(before, caller, [appealed(before.roof("R-1").claims[0], on_flashing)])
+    == (caller == "bob" and approve == false)
+}
+
+test "a new claim has no appeal" {
+  expect not allows_claims(with_one_roof(), "bob", [appealed(at_80_percent, on_flashing)])
+}
+
+test "an appeal is never removed or replaced" {
+  var before = with_claim(5, approve: false)
+  denied = copy before.roof("R-1").claims[0]
+  _ = before.appeal("R-1", 1, "Flashing")
+  changed = each(
+    denied,
+    appealed(denied, Appeal { ..on_flashing, grounds: "Hail" }),
+    appealed(denied, Appeal { ..on_flashing, sequence: 1 }),
+  )
+
+  expect not allows_claims(before, each("bob", "desk"), [changed])
+}
+
+test "a new appeal is queued behind all earlier ones" {
+  before = State { ..with_claim(5, approve: false), appeals_filed: 1 }
+  sequence = each(0, 1, 2)
+  claims = [appealed(before.roof("R-1").claims[0], Appeal { ..on_flashing, sequence })]
+  expect allows_claims(before, "bob", claims) == (sequence == 1)
+  expect not allows(before, "bob", state => state.appeals_filed = 0)
 }

@@ -5,7 +5,7 @@ pub State is saved_state.Stored {
   // The routes refuse a bad call themselves. These rules are proved for all of them, so that one
   // which forgets a check can't be released.
   fn rules(before: State, after: State, edit tx: Tx) {
-    State { installers, roofs, claims_filed } = after
+    State { installers, roofs, claims_filed, appeals_filed } = after
 
     // Spelled out, so that a slip in the routes' `is_desk` can't get past the proof.
     by_desk = tx.user_id == "desk"
@@ -65,12 +65,15 @@ pub State is saved_state.Stored {
 
     desk_decides = all_edits(before, after, (was, now) => {
       was.claims.size <= now.claims.size and every i in 0..was.claims.size {
-        now.claims[i] == was.claims[i] or (by_desk and is_decision(was.claims[i], now.claims[i]))
+        now.claims[i] == Claim { ..was.claims[i], appeal: now.claims[i].appeal }
+          or (by_desk and is_decision(was.claims[i], now.claims[i]))
       }
     })
 
-    kept_desk_decides =
-      tx.keeps_rule("a claim only changes when the desk decides it, once", desk_decides)
+    kept_desk_decides = tx.keeps_rule(
+      "apart from its appeal, a claim only changes when the desk decides it, once",
+      desk_decides,
+    )
     proved require kept_desk_decides
 
     pays_due = all_edits(before, after, (was, now) => {
@@ -89,8 +92,9 @@ pub State is saved_state.Stored {
     )
     proved require kept_pays_due
 
-    start_pending = all_new_claims(before, after, (_, filed) => filed.status == :pending)
-    kept_start_pending = tx.keeps_rule("a new claim is pending", start_pending)
+    start_pending =
+      all_new_claims(before, after, (_, filed) => filed.status == :pending and filed.appeal is none)
+    kept_start_pending = tx.keeps_rule("a new claim is pending, and has no appeal", start_pending)
     proved require kept_start_pending
 
     rated = all_new_claims(before, after, (roof, filed) => is_rated(filed, roof.terms.installed))
@@ -124,6 +128,36 @@ pub State is saved_state.Stored {
       )
     kept_queued_last = tx.keeps_rule("a new claim is queued behind all earlier ones", queued_last)
     proved require kept_queued_last
+
+    claimant_appeals = all_old_claims(before, after, (_, was, now) => {
+      was.appeal is not none
+        or now.appeal is none
+        or (tx.user_id == was.claimant and was.status != :pending and was.allowed() < was.cost)
+    })
+
+    kept_claimant_appeals = tx.keeps_rule(
+      "only its claimant appeals a claim, after a decision that didn't allow it all",
+      claimant_appeals,
+    )
+    proved require kept_claimant_appeals
+
+    appeals_stay =
+      all_old_claims(before, after, (_, was, now) => was.appeal is none or now.appeal == was.appeal)
+    kept_appeals_stay = tx.keeps_rule("an appeal never changes", appeals_stay)
+    proved require kept_appeals_stay
+
+    appeal_queued_last = before.appeals_filed <= appeals_filed
+      and all_old_claims(before, after, (_, was, now) => {
+        if was.appeal is none and now.appeal is some(appeal) {
+          before.appeals_filed <= appeal.sequence < appeals_filed
+        } else {
+          true
+        }
+      })
+
+    kept_appeal_queued_last =
+      tx.keeps_rule("a new appeal is queued behind all earlier ones", appeal_queued_last)
+    proved require kept_appeal_queued_last
 
     // The caps are spelled out too, so that a slip in a constant can't get past the proof.
     totals_fit = installers.size() <= max(1_000, before.installers.size())
@@ -177,6 +211,14 @@ fn all_edits(before: State, after: State, rule: fn(Roof, Roof) -> Bool) -> Bool 
 fn all_new_claims(before: State, after: State, rule: fn(Roof, Claim) -> Bool) -> Bool {
   all_edits(before, after, (was, now) => {
     every i in was.claims.size..now.claims.size { rule(now, now.claims[i]) }
+  })
+}
+
+// Tests each claim that an edited roof already had, given the roof as it was, and then the claim as
+// it was and as it is now. By `desk_decides`, none is removed.
+fn all_old_claims(before: State, after: State, rule: fn(Roof, Claim, Claim) -> Bool) -> Bool {
+  all_edits(before, after, (was, now) => {
+    every i in 0..min(was.claims.size, now.claims.size) { rule(was, was.claims[i], now.claims[i]) }
   })
 }
 
