@@ -4,7 +4,7 @@ import json
 import random { Rng }
 import tasks
 import server/scenarios { Reply, power_loss, start }
-import ./model { Action, Answer, Decision, Flaw, Model, Request, date_text }
+import ./model { Action, Answer, Decision, Flaw, Model, PlainClaim, Request, date_text }
 import ./scenes { client, restart_with_people, with_server }
 
 with scenarios
@@ -30,14 +30,13 @@ fn draw(edit rng: Rng, model: Model) -> Request {
   owner = model.roofs.get(serial)?.owner else "bob"
   installer = model.certified.keys().first() else "ann"
   number = rng.below(model.claims.count(one => one.serial == serial) + 1) + 1
-  claimant = model.claims.first_where(
-    one => one.serial == serial and one.number == number
-  )?.claimant else owner
+  filed = model.claims.first_where(one => one.serial == serial and one.number == number)
+  (claimant, as_before) = (filed?.claimant else owner, filed?.allowed else 0)
   is_yes = rng.below(4) > 0
   remark = pick(edit rng, remarks)
   reason = if rng.below(3) > 0 { some(remark) } else { none }
   allowed = if rng.below(2) == 0 { some(pick(edit rng, parts)) } else { none }
-  var request = match rng.below(21) {
+  var request = match rng.below(24) {
     0 | 1 => Request { caller: "desk", action: :certify(person, is_yes) }
     2..=4 => Request {
       caller: installer,
@@ -55,12 +54,36 @@ fn draw(edit rng: Rng, model: Model) -> Request {
     }
     15 | 16 => Request { caller: pick(edit rng, people), action: :show_claim(serial, number) }
     17..=19 => Request { caller: claimant, action: :appeal(serial, number, remark) }
+    20..=22 => Request {
+      caller: "desk",
+      action: :decide_appeal(serial, number, allowed else as_before, remark),
+    }
     else => Request { caller: "desk", action: :list_pending }
+  }
+
+  unfinished = model.claims.filter(one => one.allowed != one.cost and one.appeal?.allowed is none)
+  if not unfinished.is_empty() and rng.below(3) == 0 {
+    request = next_step(edit rng, pick(edit rng, unfinished), remark)
   }
 
   if rng.below(8) == 0 { request.caller = pick(edit rng, people) }
   if rng.below(12) == 0 { request.flaw = pick(edit rng, Flaw.all) }
   request
+}
+
+// Takes a claim one step on, since few would get to the end of an appeal by chance.
+fn next_step(edit rng: Rng, filed: PlainClaim, remark: Str) -> Request {
+  PlainClaim { serial, number, cost, .. } = filed
+  amount = pick(edit rng, [filed.allowed else 0, cost / 3, cost - 1, cost, cost])
+  if filed.status == "pending" {
+    allowed = if amount > 0 { some(amount) } else { none }
+    decision = Decision { approve: amount > 0, allowed, reason: remark }
+    Request { caller: "desk", action: :decide(serial, number, decision) }
+  } else if filed.appeal is none {
+    Request { caller: filed.claimant, action: :appeal(serial, number, remark) }
+  } else {
+    Request { caller: "desk", action: :decide_appeal(serial, number, amount, remark) }
+  }
 }
 
 fn send(request: Request) -> Reply {
@@ -92,6 +115,11 @@ fn send(request: Request) -> Reply {
     }
     :appeal(serial, number, grounds) =>
       ("POST", "/roofs/{serial}/claims/{number}/appeal", fields.put("grounds", grounds))
+    :decide_appeal(serial, number, allowed, reason) => (
+      "POST",
+      "/roofs/{serial}/claims/{number}/appeal/decision",
+      fields.put("allowed", allowed).put("reason", reason),
+    )
     :list_pending => ("GET", "/pending", fields)
   }
 
@@ -159,9 +187,11 @@ test "the drawn requests reach every kind of reply but a cap's and a large body'
 
   words =
     "unauthorized not_found forbidden missing malformed duplicate void expired exhausted decided"
-      + " undecided in_full"
+      + " undecided in_full no_appeal"
   for word in words.words() { expect replies.contains("\"error\":\"{word}\"") }
-  for status in ["pending", "approved", "denied", "open"] { expect replies.contains(status) }
+  for status in ["pending", "approved", "denied", "open", "dismissed", "granted"] {
+    expect replies.contains(status)
+  }
 }
 
 // ## Simultaneous callers

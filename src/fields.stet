@@ -26,6 +26,7 @@ pub fn Fields.new(body: [u8], names: [Str]) -> Fields {
 pub fn Fields.has(self, name: Str) -> Bool { @doc.root().get(name) is not none }
 
 pub fn Fields.bool(self, name: Str) -> Bool { @doc.at(name).as_bool() else fail Refusal.malformed }
+pub fn Fields.int(self, name: Str) -> Int { @doc.at(name).as_int() else fail Refusal.malformed }
 pub fn Fields.text(self, name: Str) -> Str { @doc.at(name).as_text() else fail Refusal.malformed }
 pub fn Fields.date(self, name: Str) -> Date { Date.parse(@text(name)) else fail Refusal.malformed }
 
@@ -39,7 +40,4 @@ pub fn Fields.remark(self, name: Str) -> Remark {
   Remark.of(@text(name)) else fail Refusal.malformed
 }
 
-pub fn Fields.cents(self, name: Str) -> Cents {
-  amount = @doc.at(name).as_int() else fail Refusal.malformed
-  Cents.of(amount) else fail Refusal.malformed
-}
+pub fn Fields.cents(self, name: Str) -> Cents { Cents.of(@int(name)) else fail Refusal.malformed }

@@ -11,7 +11,8 @@ pub type Action =
   | file(Text, Int, Int, Text?)  // serial, date, cost, reference
   | show_claim(Text, Int)
   | decide(Text, Int, Decision)
-  | appeal(Text, Int, Text)  // serial, number, grounds
+  | appeal(Text, Int, Text)              // serial, number, grounds
+  | decide_appeal(Text, Int, Int, Text)  // serial, number, allowed, reason
   | list_pending
 
 pub data Decision { approve: Bool, allowed: Int? = none, reason: Text? = none }
@@ -105,6 +106,8 @@ fn Model.carry_out(edit self, request: Request) -> Answer {
     }
     :decide(serial, number, decision) => @decide(request, serial, number, decision)
     :appeal(serial, number, grounds) => @appeal(request, serial, number, grounds)
+    :decide_appeal(serial, number, allowed, reason) =>
+      @decide_appeal(request, serial, number, allowed, reason)
     :list_pending => {
       refuse_if(caller != "desk", 403, "forbidden")
       pending = @claims.filter(one => one.status == "pending").first_items(100).map(claim_json)
@@ -183,6 +186,31 @@ fn Model.appeal(edit self, request: Request, serial: Str, number: Int, grounds: 
   Answer { status: 201, body: claim_json(filed) }
 }
 
+fn Model.decide_appeal(
+  edit self,
+  request: Request,
+  serial: Str,
+  number: Int,
+  allowed: Int,
+  reason: Str,
+) -> Answer {
+  left = @roof(serial).price - @paid(serial)
+  edit filed = @numbered(serial, number)
+  at_first = filed.allowed else 0
+  admit(request, request.caller == "desk", at_first <= allowed <= filed.cost and is_remark(reason))
+  var appeal = filed.appeal else fail Refused { status: 409, word: "no_appeal" }
+  refuse_if(appeal.status != "open", 409, "decided")
+  appeal.status = if allowed == at_first { "dismissed" } else { "granted" }
+  appeal.allowed = allowed
+  appeal.reason = reason
+  if allowed > at_first {
+    appeal.payout = min(allowed * filed.percent / 100 - filed.payout, left)
+  }
+
+  filed.appeal = appeal
+  ok(claim_json(filed))
+}
+
 // The spec's failures 4 to 6.
 fn admit(request: Request, is_allowed: Bool, is_well_formed: Bool) {
   refuse_if(not is_allowed, 403, "forbidden")
@@ -200,7 +228,7 @@ fn Model.numbered(self, serial: Str, number: Int) -> edit PlainClaim fails Refus
 }
 
 fn Model.paid(self, serial: Str) -> Int {
-  @claims.filter(one => one.serial == serial).sum(one => one.payout)
+  @claims.filter(one => one.serial == serial).sum(one => one.payout + (one.appeal?.payout else 0))
 }
 
 fn is_money(cents: Int) -> Bool { 1 <= cents <= 1_000_000_000 }

@@ -9,6 +9,8 @@ import ./scenes {
 
 with scenarios
 
+const ruling = `{"allowed":1000,"reason":"Hail"}`
+
 type Secret = cost | decision | exhaustion | ownership | voiding
 
 // Takes one of two courses with Bob's roof, R-1. Each leaves it with one claim.
@@ -45,6 +47,7 @@ test "another installer and owner can't tell what became of a roof" {
     _ = cat.post("/roofs", roof_body("R-1"))
     _ = cat.post("/roofs/R-1/claims/1/decision", `{"approve":true}`)
     _ = appeal("cat", "R-1", 1)
+    _ = cat.post("/roofs/R-1/claims/1/appeal/decision", ruling)
     for serial in ["R-1", "R-2"] {
       for date in ["2019-01-01", "2021-01-01", "2041-01-01"] { _ = file("cat", serial, 5, date) }
       for to in ["desk", "ann", "bob"] { _ = transfer("cat", serial, to) }
@@ -54,7 +57,7 @@ test "another installer and owner can't tell what became of a roof" {
   })
 }
 
-type BuyersSecret = cost | reason | exhaustion | voiding
+type BuyersSecret = cost | reason | appeal | exhaustion | voiding
 
 // Takes one of two courses with R-1, which Cat has bought. Each leaves her with claim 2.
 fn take_buyers_course(secret: BuyersSecret, is_first: Bool) -> Reply {
@@ -62,6 +65,10 @@ fn take_buyers_course(secret: BuyersSecret, is_first: Bool) -> Reply {
   match secret {
     :cost => filed
     :reason => decide("R-1", 2, false, reason: if is_first { "Hail" } else { "Wind" })
+    :appeal => {
+      denied = decide("R-1", 2, false)
+      if is_first { appeal("cat", "R-1", 2) } else { denied }
+    }
     :exhaustion => decide("R-1", 2, approve: is_first)
     :voiding => if is_first { transfer("cat", "R-1", "ann") } else { filed }
   }
@@ -85,7 +92,11 @@ test "a seller can't tell what became of a roof after the sale" {
 
     _ = file("bob", "R-1", 5)
     _ = transfer("bob", "R-1", "cat")
-    for number in 1..=2 { _ = appeal("bob", "R-1", number) }
+    for number in 1..=2 {
+      _ = appeal("bob", "R-1", number)
+      _ = bob.post("/roofs/R-1/claims/{number}/appeal/decision", ruling)
+    }
+
     worlds.also_get(["/roofs/R-1", "/roofs/R-1/claims/1", "/roofs/R-1/claims/2"])
   })
 }

@@ -17,6 +17,7 @@ pub table Refusal | status: u16 {
   exhausted       | 409
   undecided       | 409
   in_full         | 409
+  no_appeal       | 409
   decided         | 409
   limit           | 409
 }

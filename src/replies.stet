@@ -100,7 +100,7 @@ pub fn ClaimReply.new(serial: Str, number: Int, shown: Claim) -> ClaimReply {
     allowed: if shown.status == :pending { none } else { shown.allowed() },
     reason: shown.reason,
     payout: shown.payout,
-    appeal: shown.appeal.map(appeal => AppealReply(appeal.value)),
+    appeal: appeal_reply(shown),
   }
 }
 
@@ -121,22 +121,49 @@ spec fn ClaimReply.shows(self, serial: Str, number: Int, filed: Claim) -> Bool {
     }
     and @reason == filed.reason
     and @payout == filed.payout
-    and @appeal?.grounds == filed.appeal?.grounds
+    and if @appeal is some(appeal) { appeal.shows(filed) } else { filed.appeal is none }
 }
 
-pub type AppealStatus = open
+pub type AppealStatus = open | dismissed | granted
 
 pub data AppealReply {
   grounds: Text,
-  status: AppealStatus = :open,
-  allowed: Int? = none,
-  reason: Text? = none,
-  payout: Int = 0,
+  status: AppealStatus,
+  allowed: Int?,
+  reason: Text?,
+  payout: Int,
 }
 
 pub AppealReply is Json { writes_null = true }
 
-fn AppealReply.new(appeal: Appeal) -> AppealReply { AppealReply { grounds: appeal.grounds } }
+// Returns none if the claim has no appeal.
+fn appeal_reply(filed: Claim) -> AppealReply? {
+  Appeal { grounds, ruling, .. } = (try filed.appeal).value
+  status: AppealStatus = match ruling {
+    none => :open
+    some(given) if given.allowed == filed.allowed() => :dismissed
+    some(_) => :granted
+  }
+
+  AppealReply {
+    grounds,
+    status,
+    allowed: ruling?.allowed,
+    reason: ruling?.reason,
+    payout: ruling?.payout else 0,
+  }
+}
+
+spec fn AppealReply.shows(self, filed: Claim) -> Bool {
+  @grounds == filed.appeal?.grounds and match filed.appeal?.ruling {
+    none => @status == :open and @allowed is none and @reason is none and @payout == 0
+    some(ruling) => @status
+        == (if ruling.allowed == filed.allowed() { AppealStatus.dismissed } else { :granted })
+      and @allowed == ruling.allowed
+      and @reason == ruling.reason
+      and @payout == ruling.payout
+  }
+}
 
 // Returns a claim's reply, if the viewer may see it.
 pub fn claim_for(viewer: Str, serial: Str, roof: Roof, number: Int) -> ClaimReply {

@@ -22,9 +22,14 @@ pub type Transfers = Int where 0 <= it <= 2
 // What's settled at registration.
 pub data Terms { installer: Text, price: Cents, installed: Date }
 
+// The desk's decision on an appeal. `allowed` is the new total, and `payout` is on top of the
+// claim's.
+pub data Ruling { allowed: Natural, reason: Remark, payout: Natural }
+
 pub data Appeal {
   sequence: Int,  // Its place in the order of appealing, among the appeals on all roofs.
   grounds: Remark,
+  ruling: Ruling? = none,  // None while it's open.
 }
 
 pub data Claim {
@@ -58,7 +63,7 @@ pub type Roof {
   pub readonly paid: Natural = 0,
 }
   claim @paid <= @terms.price
-  claim @paid == @claims.sum(one => one.payout)
+  claim @paid == @claims.sum(one => one.payout + (one.appeal?.ruling?.payout else 0))
 
   // Only an approved claim is paid, and never for more than the repair cost.
   claim every one in @claims {
@@ -67,6 +72,20 @@ pub type Roof {
 
   claim every one in @claims {
     one.covered == one.cost * one.percent / 100 and one.disallowed < one.cost
+  }
+
+  // An appeal follows a decision, and never allows less than that did, or more than the cost.
+  claim every one in @claims {
+    (one.appeal is none or one.status != :pending)
+      and one.allowed() <= (one.appeal?.ruling?.allowed else one.allowed()) <= one.cost
+  }
+
+  // A claim and its appeal together pay the rate on the amount last allowed. They pay less only if
+  // nothing is left of the price, and never more than is covered.
+  claim every one in @claims {
+    total = one.payout + (one.appeal?.ruling?.payout else 0)
+    due = (one.appeal?.ruling?.allowed else one.allowed()) * one.percent / 100
+    total <= due <= one.covered and (total == due or @paid == @terms.price)
   }
 
 pub Roof is store.Row, Equal
@@ -226,4 +245,38 @@ pub fn Roof.appeal(edit self, number: Int, grounds: Remark, sequence: Int) {
   if filed.allowed() == filed.cost { fail Refusal.in_full }
   if filed.appeal is not none { fail Refusal.duplicate }
   @claims[number - 1].appeal = Frozen.of(Appeal { sequence, grounds })
+}
+
+pub spec fn Roof.takes_ruling(self, number: Int, allowed: Int) -> Bool {
+  1 <= number <= @claims.size
+    and @claims[number - 1].appeal is some(appeal)
+    and appeal.ruling is none
+    and @claims[number - 1].allowed() <= allowed <= @claims[number - 1].cost
+}
+
+// R9.
+pub fn Roof.decide_appeal(edit self, number: Int, allowed: Int, reason: Remark) {
+  claim succeeds == (old self).takes_ruling(number, allowed)
+  claim @keeps_other_claims(old self, number)
+  claim if succeeds {
+    was = old @claims[number - 1]
+    @claims[number - 1].appeal?.ruling is some(ruling)
+      and ruling.allowed == allowed
+      and ruling.reason == reason
+      and ruling.payout == min(allowed * was.percent / 100 - was.payout, @terms.price - old @paid)
+  }
+
+  // No appeal takes money back, and one that's dismissed pays nothing.
+  claim @paid >= old @paid
+  claim if succeeds and allowed == (old @claims[number - 1]).allowed() { @paid == old @paid }
+
+  filed = @numbered(number)
+  if not filed.allowed() <= allowed <= filed.cost { fail Refusal.malformed }
+  appeal = filed.appeal else fail Refusal.no_appeal
+  if appeal.ruling is not none { fail Refusal.decided }
+
+  payout = min(coverage.share(allowed, filed.percent) - filed.payout, @terms.price - @paid)
+  ruling = Ruling { allowed, reason, payout }
+  @claims[number - 1].appeal = Frozen.of(Appeal { ..appeal.value, ruling })
+  @paid += payout
 }

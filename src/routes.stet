@@ -21,6 +21,7 @@ pub fn add_routes(edit router: http.Router<Text>) {
   router.read("GET /roofs/:serial/claims/:number", show_claim)
   router.write("POST /roofs/:serial/claims/:number/decision", decide_claim)
   router.write("POST /roofs/:serial/claims/:number/appeal", appeal_claim)
+  router.write("POST /roofs/:serial/claims/:number/appeal/decision", decide_appeal)
   router.read("GET /pending", list_pending)
 }
 
@@ -137,6 +138,23 @@ fn appeal_claim(
     if user != state.roof(serial).numbered(wanted).claimant { fail Refusal.forbidden }
     grounds = Fields(body.bytes, ["grounds"]).remark("grounds")
     http.json_of(201, ClaimReply(serial, wanted, state.appeal(serial, wanted, grounds)))
+  })
+}
+
+fn decide_appeal(
+  caller: Caller,
+  request: Request,
+  serial: Str,
+  number: Str,
+  body: Body,
+) -> Response {
+  change(request, caller, (state, user) => {
+    wanted = claim_number(number)
+    _ = state.roof(serial).numbered(wanted)  // An unknown claim comes ahead of a wrong caller.
+    if not is_desk(user) { fail Refusal.forbidden }
+    sent = Fields(body.bytes, ["allowed", "reason"])
+    decided = state.decide_appeal(serial, wanted, sent.int("allowed"), sent.remark("reason"))
+    http.json_of(200, ClaimReply(serial, wanted, decided))
   })
 }
 

@@ -83,3 +83,8 @@ pub fn appeal(caller: Str, serial: Str, number: Int, grounds: Str = "It was flas
   body = json.object().put("grounds", grounds).finish()
   client(caller).post("/roofs/{serial}/claims/{number}/appeal", body)
 }
+
+pub fn decide_appeal(serial: Str, number: Int, allowed: Int) -> Reply {
+  body = json.object().put("allowed", allowed).put("reason", "Looked again").finish()
+  client("desk").post("/roofs/{serial}/claims/{number}/appeal/decision", body)
+}

@@ -6,7 +6,7 @@ import server/saved_state { Tx }
 import server/store
 import ./coverage { Status }
 import ./refusal { Refusal }
-import ./roof { Cents, Claim, Reference, Remark, Roof, Serial }
+import ./roof { Appeal, Cents, Claim, Reference, Remark, Roof, Serial }
 
 const max_installers = 1_000
 const max_roofs = 100_000
@@ -245,6 +245,29 @@ pub fn State.appeal(edit self, serial: Str, number: Int, grounds: Remark) -> Cla
   var roof = @roof(serial)
   roof.appeal(number, grounds, @appeals_filed)
   @appeals_filed += 1
+  @roofs.put(serial, roof)
+  roof.numbered(number)
+}
+
+// Returns the claim as it is afterward.
+pub fn State.decide_appeal(
+  edit self,
+  serial: Str,
+  number: Int,
+  allowed: Int,
+  reason: Remark,
+) -> Claim {
+  claim succeeds == ((old @roofs).row(serial) is some(was) and was.takes_ruling(number, allowed))
+  claim @only_claim_changed(old self, serial, number)
+  claim if succeeds {
+    result.appeal?.ruling is some(ruling)
+      and ruling.allowed == allowed
+      and ruling.reason == reason
+      and @has_claim(serial, number, result)
+  }
+
+  var roof = @roof(serial)
+  roof.decide_appeal(number, allowed, reason)
   @roofs.put(serial, roof)
   roof.numbered(number)
 }

@@ -1,5 +1,5 @@
 import random
-import ./roof { Appeal, Terms, forged }
+import ./roof { Ruling, Terms, forged }
 
 const new_year = Date { year: 2020, month: 1, day: 1 }
 
@@ -387,4 +387,51 @@ test "a new appeal is queued behind all earlier ones" {
   claims = [appealed(before.roof("R-1").claims[0], Appeal { ..on_flashing, sequence })]
   expect allows_claims(before, "bob", claims) == (sequence == 1)
   expect not allows(before, "bob", state => state.appeals_filed = 0)
+}
+
+// Bob has claimed 1,001 at 80% and appealed, since the desk allowed just 500, which paid 400.
+fn with_appeal() -> State {
+  var state = with_one_roof()
+  _ = state.file("R-1", at_80_percent.date, at_80_percent.cost)
+  _ = state.decide("R-1", 1, approve: true, allowed: 500, reason: "Gutters")
+  _ = state.appeal("R-1", 1, "Flashing")
+  state
+}
+
+// Returns the claims on R-1, with this ruling on the first one's appeal.
+fn ruled(state: State, allowed: Int, payout: Int) -> List<Claim> {
+  var claims = copy state.roof("R-1").claims
+  ruling = Ruling { allowed, reason: "Looked again", payout }
+  claims[0] = appealed(claims[0], Appeal { ..on_flashing, ruling })
+  claims
+}
+
+test "an appeal starts open, and only changes when the desk decides it, once" {
+  caller = each("ann", "bob", "desk")
+  denied = with_claim(5, approve: false)
+  expect not allows_claims(denied, caller, ruled(denied, 5, 5))
+
+  var before = with_appeal()
+  expect allows_claims(before, caller, ruled(before, 600, 80)) == (caller == "desk")
+  _ = before.decide_appeal("R-1", 1, 500, "Looked again")
+  expect not allows_claims(before, caller, ruled(before, 600, 80))
+  expect not allows_step(before, caller, with_appeal())
+}
+
+test "deciding an appeal leaves the claim's own decision as it was" {
+  var claims = ruled(with_appeal(), 600, 80)
+  claims[0].reason = "Looked again"
+  expect not allows_claims(with_appeal(), "desk", claims)
+}
+
+test "an appeal allows no less than its claim, and pays the rest of the rate, as far as the price goes" {
+  var before = with_appeal()
+  expect allows_claims(before, "desk", ruled(before, 1_001, 400))
+  (allowed, payout) = each((499, 0), (500, 1), (600, 79), (600, 81), (600, 480), (1_002, 401))
+  expect not allows_claims(before, "desk", ruled(before, allowed, payout))
+
+  _ = before.file("R-1", new_year, 550)
+  _ = before.decide("R-1", 2, approve: true)  // This leaves 50 of the price.
+  expect allows_claims(before, "desk", ruled(before, 600, 50))
+  expect not allows_claims(before, "desk", ruled(before, 600, 49))
 }

@@ -141,10 +141,36 @@ pub State is saved_state.Stored {
     )
     proved require kept_claimant_appeals
 
-    appeals_stay =
-      all_old_claims(before, after, (_, was, now) => was.appeal is none or now.appeal == was.appeal)
-    kept_appeals_stay = tx.keeps_rule("an appeal never changes", appeals_stay)
-    proved require kept_appeals_stay
+    desk_rules = all_old_claims(before, after, (_, was, now) => {
+      match (was.appeal, now.appeal) {
+        (none, _) => now.appeal?.ruling is none
+        (some(earlier), some(later)) =>
+          later == earlier or (by_desk and is_ruling(earlier.value, later.value))
+        (some(_), none) => false
+      }
+    })
+
+    kept_desk_rules = tx.keeps_rule(
+      "an appeal starts open, and only changes when the desk decides it, once",
+      desk_rules,
+    )
+    proved require kept_desk_rules
+
+    appeal_pays_due = all_old_claims(before, after, (roof, was, now) => {
+      if was.appeal?.ruling is none and now.appeal?.ruling is some(ruling) {
+        due = ruling.allowed * was.percent / 100 - was.payout
+        was.allowed() <= ruling.allowed <= was.cost
+          and ruling.payout == min(due, roof.terms.price - roof.paid)
+      } else {
+        true
+      }
+    })
+
+    kept_appeal_pays_due = tx.keeps_rule(
+      "an appeal allows no less than its claim, and pays the rest of the rate, as far as the price goes",
+      appeal_pays_due,
+    )
+    proved require kept_appeal_pays_due
 
     appeal_queued_last = before.appeals_filed <= appeals_filed
       and all_old_claims(before, after, (_, was, now) => {
@@ -252,4 +278,8 @@ fn is_decision(was: Claim, now: Claim) -> Bool {
       reason: now.reason,
       payout: now.payout,
     }
+}
+
+fn is_ruling(was: Appeal, now: Appeal) -> Bool {
+  was.ruling is none and now == Appeal { ..was, ruling: now.ruling }
 }
