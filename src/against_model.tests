@@ -36,7 +36,10 @@ fn draw(edit rng: Rng, model: Model) -> Request {
   remark = pick(edit rng, remarks)
   reason = if rng.below(3) > 0 { some(remark) } else { none }
   allowed = if rng.below(2) == 0 { some(pick(edit rng, parts)) } else { none }
-  var request = match rng.below(24) {
+
+  // Until there's a roof, most requests certify or register.
+  kinds = if model.roofs.is_empty() and rng.below(4) > 0 { 5 } else { 25 }
+  var request = match rng.below(kinds) {
     0 | 1 => Request { caller: "desk", action: :certify(person, is_yes) }
     2..=4 => Request {
       caller: installer,
@@ -58,6 +61,7 @@ fn draw(edit rng: Rng, model: Model) -> Request {
       caller: "desk",
       action: :decide_appeal(serial, number, allowed else as_before, remark),
     }
+    23 => Request { caller: "desk", action: :list_appeals }
     else => Request { caller: "desk", action: :list_pending }
   }
 
@@ -121,6 +125,7 @@ fn send(request: Request) -> Reply {
       fields.put("allowed", allowed).put("reason", reason),
     )
     :list_pending => ("GET", "/pending", fields)
+    :list_appeals => ("GET", "/appeals", fields)
   }
 
   sent = match request.flaw {
@@ -144,7 +149,7 @@ fn expect_same_answer(edit model: Model, request: Request) {
 // The desk's reads, which between them show every roof and claim.
 fn inspection() -> List<Request> {
   serials.map(serial => Request { caller: "desk", action: :show(serial) })
-    + [Request { caller: "desk", action: :list_pending }]
+    + [Action.list_pending, :list_appeals].map(action => Request { caller: "desk", action })
 }
 
 test "the server agrees with the model, through refusals and power failures" (seed: u64) {

@@ -160,3 +160,28 @@ test "deciding an appeal is refused as not found, forbidden, missing and malform
     }
   })
 }
+
+test "the desk alone sees the open appeals, in the order of appealing and not of filing" {
+  with_server(() => {
+    expect client("desk").get("/appeals").body == `{"claims":[]}`
+    for serial in ["R-1", "R-2"] {
+      add_roof(serial)
+      for number in 1..=3 {
+        _ = file("bob", serial, 5)
+        _ = decide(serial, number, false)
+      }
+    }
+
+    first = appeal("bob", "R-2", 3)
+    _ = appeal("bob", "R-1", 1)
+    third = appeal("bob", "R-1", 2)
+    fourth = appeal("bob", "R-2", 1)
+    _ = decide_appeal("R-1", 1, 0)
+    expect client("desk").get("/appeals").json_at("claims")
+      == "[{first.body},{third.body},{fourth.body}]"
+
+    for name in ["ann", "bob"] {
+      expect outcome(client(name).get("/appeals")) == "403 forbidden"
+    }
+  })
+}

@@ -5,7 +5,7 @@ import server/scenarios {
   start,
 }
 import ./scenes {
-  add_roof, certify, client, file, outcome, restart_with_people, token_of, with_server,
+  add_roof, certify, client, file, outcome, restart_with_people, token_of, transfer, with_server,
 }
 
 with scenarios
@@ -102,7 +102,11 @@ test "a browser's headers change no reply, except to a signed-in call that looks
       ("bob", "POST", "/roofs/R-1/claims", "400 missing"),
       ("desk", "POST", "/roofs/R-1/claims/1/decision", "400 missing"),
       ("bob", "POST", "/roofs/R-1/claims/1/decision", "403 forbidden"),
+      ("bob", "GET", "/roofs/R-1/claims/1", "200"),
+      ("bob", "POST", "/roofs/R-1/claims/1/appeal", "400 missing"),
+      ("desk", "POST", "/roofs/R-1/claims/1/appeal/decision", "400 missing"),
       ("desk", "GET", "/pending", "200"),
+      ("desk", "GET", "/appeals", "200"),
       ("desk", "POST", "/nowhere", "404 not_found"),
     ] {
       for caller in in_each_browser(client(name)) {
@@ -176,8 +180,12 @@ test "the server starts with exactly the names that can be certified" {
 // The reply may have more fields than these.
 fn expect_reply(reply: Reply, status: Int, fields: Str) {
   expect reply.status() == status
-  wanted = json.parse(fields)
-  for field in wanted.root().entries() { expect reply.json_at(field.name) == field.value.json() }
+  expect_fields(reply.body, fields)
+}
+
+fn expect_fields(object: Str, fields: Str) {
+  (found, wanted) = (json.parse(object), json.parse(fields))
+  for field in wanted.root().entries() { expect found.at(field.name).json() == field.value.json() }
 }
 
 test "the owner's examples" {
@@ -304,5 +312,65 @@ test "the owner's examples of references" {
       201,
       `{"number":3,"claimant":"cat","reference":"INV-7","percent":80,"covered":16000,"status":"pending"}`,
     )
+  })
+}
+
+test "the owner's examples of an appeal" {
+  with_server(() => {
+    _ = certify("ann", true)
+    _ = client("ann")
+      .post("/roofs", `{"serial":"R-2","owner":"bob","price":500000,"installed":"2021-06-15"}`)
+    _ = file("bob", "R-2", 10_001, "2024-06-15", "INV-7")
+    _ = transfer("bob", "R-2", "cat")
+
+    expect_reply(
+      client("desk").post(
+        "/roofs/R-2/claims/1/decision",
+        `{"approve":true,"allowed":6001,"reason":"Gutters are not covered"}`,
+      ),
+      200,
+      `{"number":1,"cost":10001,"percent":85,"covered":8500,"status":"approved","allowed":6001,"reason":"Gutters are not covered","payout":5100,"appeal":null}`,
+    )
+
+    expect_reply(
+      client("cat")
+        .post("/roofs/R-2/claims/1/appeal", `{"grounds":"Part of that line is flashing"}`),
+      403,
+      `{"error":"forbidden"}`,
+    )
+
+    expect_reply(
+      client("bob")
+        .post("/roofs/R-2/claims/1/appeal", `{"grounds":"Part of that line is flashing"}`),
+      201,
+      `{"number":1,"status":"approved","payout":5100,"appeal":{"grounds":"Part of that line is flashing","status":"open","allowed":null,"reason":null,"payout":0}}`,
+    )
+
+    kill()
+    start([])
+
+    listed = client("desk").get("/appeals")
+    expect listed.status() == 200 and listed.int_at("claims.size") == 1
+    expect_fields(
+      listed.json_at("claims.0"),
+      `{"serial":"R-2","number":1,"claimant":"bob","appeal":{"grounds":"Part of that line is flashing","status":"open","allowed":null,"reason":null,"payout":0}}`,
+    )
+
+    expect_reply(
+      client("desk").post(
+        "/roofs/R-2/claims/1/appeal/decision",
+        `{"allowed":8002,"reason":"Flashing is covered"}`,
+      ),
+      200,
+      `{"status":"approved","allowed":6001,"reason":"Gutters are not covered","payout":5100,"appeal":{"grounds":"Part of that line is flashing","status":"granted","allowed":8002,"reason":"Flashing is covered","payout":1701}}`,
+    )
+
+    expect_reply(
+      client("bob").get("/roofs/R-2/claims/1"),
+      200,
+      `{"serial":"R-2","number":1,"claimant":"bob","payout":5100,"appeal":{"grounds":"Part of that line is flashing","status":"granted","allowed":8002,"reason":"Flashing is covered","payout":1701}}`,
+    )
+
+    expect_reply(client("cat").get("/roofs/R-2"), 200, `{"owner":"cat","paid":6801}`)
   })
 }

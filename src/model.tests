@@ -14,6 +14,7 @@ pub type Action =
   | appeal(Text, Int, Text)              // serial, number, grounds
   | decide_appeal(Text, Int, Int, Text)  // serial, number, allowed, reason
   | list_pending
+  | list_appeals
 
 pub data Decision { approve: Bool, allowed: Int? = none, reason: Text? = none }
 
@@ -54,7 +55,8 @@ pub data Model {
   names: List<Text> = ["desk", "ann", "bob", "cat"],  // those in TOKENS
   certified: Set<Text> = Set(),
   roofs: Map<Text, PlainRoof> = Map(),
-  claims: List<PlainClaim> = [],  // for all roofs, in the order of filing
+  claims: List<PlainClaim> = [],     // for all roofs, in the order of filing
+  appealed: List<(Text, Int)> = [],  // each serial and number, in the order of appealing
 }
 
 data Refused { status: Int, word: Text }
@@ -112,6 +114,12 @@ fn Model.carry_out(edit self, request: Request) -> Answer {
       refuse_if(caller != "desk", 403, "forbidden")
       pending = @claims.filter(one => one.status == "pending").first_items(100).map(claim_json)
       ok("\{\"claims\":[{pending.join(",")}]}")
+    }
+    :list_appeals => {
+      refuse_if(caller != "desk", 403, "forbidden")
+      appealed = @appealed.map(((serial, number)) => copy @numbered(serial, number))
+      open = appealed.filter(one => one.appeal?.status == "open").first_items(100).map(claim_json)
+      ok("\{\"claims\":[{open.join(",")}]}")
     }
   }
 }
@@ -183,6 +191,7 @@ fn Model.appeal(edit self, request: Request, serial: Str, number: Int, grounds: 
   refuse_if(filed.status == "pending", 409, "undecided")
   refuse_if(filed.allowed == filed.cost, 409, "in_full")
   filed.appeal = PlainAppeal { grounds }
+  @appealed.push((serial, number))
   Answer { status: 201, body: claim_json(filed) }
 }
 

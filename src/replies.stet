@@ -184,4 +184,4 @@ pub fn claim_for(viewer: Str, serial: Str, roof: Roof, number: Int) -> ClaimRepl
   ClaimReply(serial, number, filed)
 }
 
-pub data PendingReply is Json { claims: List<ClaimReply> }
+pub data QueueReply is Json { claims: List<ClaimReply> }

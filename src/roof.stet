@@ -55,6 +55,11 @@ pub fn Claim.allowed(self) -> Int {
   if @status == :approved { @cost - @disallowed } else { 0 }
 }
 
+// Its appeal's sequence, if it has one that's open.
+pub fn Claim.open_since(self) -> Int? {
+  if @appeal is some(appeal) and appeal.ruling is none { appeal.sequence } else { none }
+}
+
 pub type Roof {
   pub readonly terms: Terms,
   pub readonly owner: Text,
@@ -245,6 +250,12 @@ pub fn Roof.appeal(edit self, number: Int, grounds: Remark, sequence: Int) {
   if filed.allowed() == filed.cost { fail Refusal.in_full }
   if filed.appeal is not none { fail Refusal.duplicate }
   @claims[number - 1].appeal = Frozen.of(Appeal { sequence, grounds })
+}
+
+// Whether this is the sequence of its earliest open appeal.
+pub spec fn Roof.has_appealed_since(self, sequence: Int) -> Bool {
+  (any one in @claims { one.open_since() == sequence })
+    and every one in @claims { (one.open_since() else sequence) >= sequence }
 }
 
 pub spec fn Roof.takes_ruling(self, number: Int, allowed: Int) -> Bool {

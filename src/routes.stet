@@ -6,7 +6,7 @@ import server/verbs { Verbs }
 import ./fields { Fields }
 import ./people { is_desk }
 import ./refusal { Refusal }
-import ./replies { ClaimReply, InstallerReply, PendingReply, RoofReply }
+import ./replies { ClaimReply, InstallerReply, QueueReply, RoofReply }
 import ./roof { Roof, Terms }
 import ./state { State, database }
 
@@ -23,6 +23,7 @@ pub fn add_routes(edit router: http.Router<Text>) {
   router.write("POST /roofs/:serial/claims/:number/appeal", appeal_claim)
   router.write("POST /roofs/:serial/claims/:number/appeal/decision", decide_appeal)
   router.read("GET /pending", list_pending)
+  router.read("GET /appeals", list_appeals)
 }
 
 // Makes one change, which is given the caller's name. A refusal undoes it.
@@ -164,10 +165,18 @@ fn claim_number(segment: Str) -> Int {
   fail Refusal.not_found
 }
 
-fn list_pending(caller: Caller, request: Request) -> PendingReply {
+fn list_pending(caller: Caller, request: Request) -> QueueReply {
   claim if succeeds { caller.id == "desk" }
 
   if not is_desk(caller.id) { fail Refusal.forbidden.to_error() }
   pending = database.read(request, state => state.pending())
-  PendingReply { claims: pending.map(one => ClaimReply(one.serial, one.number, one.filed)) }
+  QueueReply { claims: pending.map(one => ClaimReply(one.serial, one.number, one.filed)) }
+}
+
+fn list_appeals(caller: Caller, request: Request) -> QueueReply {
+  claim if succeeds { caller.id == "desk" }
+
+  if not is_desk(caller.id) { fail Refusal.forbidden.to_error() }
+  appealed = database.read(request, state => state.open_appeals())
+  QueueReply { claims: appealed.map(one => ClaimReply(one.serial, one.number, one.filed)) }
 }

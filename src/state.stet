@@ -32,6 +32,7 @@ pub data RoofIndexes {
   installer: store.Index<Text>,
   owner: store.Index<Text>,  // A void roof has no key here, so it takes none of its owner's places.
   first_pending: store.Index<Int>,  // The sequence of the roof's earliest pending claim, if any.
+  first_appeal: store.Index<Int>,  // The same for its earliest open appeal.
 }
 
 RoofIndexes is store.Indexes<Text, Roof> {
@@ -49,10 +50,21 @@ RoofIndexes is store.Indexes<Text, Roof> {
         == ((old @first_pending).has(sequence) or roof.has_waited_since(sequence))
     }
 
+    // The same goes for the list of appeals.
+    claim every sequence: Int {
+      @first_appeal.has(sequence)
+        == ((old @first_appeal).has(sequence) or roof.has_appealed_since(sequence))
+    }
+
     @installer.add(roof.terms.installer)
     if not roof.is_void() { @owner.add(roof.owner) }
     if roof.claims.first_where(one => one.status == :pending) is some(first) {
       @first_pending.add(first.sequence)
+    }
+
+    // Claims can be appealed in any order, so the earliest appeal needn't be on the first of them.
+    if roof.claims.filter_map(one => one.open_since()).min() is some(first) {
+      @first_appeal.add(first)
     }
   }
 }
@@ -270,4 +282,38 @@ pub fn State.decide_appeal(
   roof.decide_appeal(number, allowed, reason)
   @roofs.put(serial, roof)
   roof.numbered(number)
+}
+
+spec fn State.is_on_appeal(self, one: Waiting) -> Bool {
+  one.filed.appeal is some(appeal)
+    and appeal.ruling is none
+    and @has_claim(one.serial, one.number, one.filed)
+}
+
+// Returns the claims with the earliest open appeals, earliest first. It finds them as `pending`
+// does.
+pub fn State.open_appeals(self) -> List<Waiting> {
+  claim result.size <= 100
+  claim every one in result { @is_on_appeal(one) }
+  claim every i in 1..result.size {
+    result[i - 1].filed.appeal is some(earlier)
+      and result[i].filed.appeal is some(later)
+      and earlier.sequence <= later.sequence
+  }
+
+  var found = List<Waiting>()
+  for row in @roofs.all_by(it => it.first_appeal).limit(max_listed) {
+    invariant every one in found { @is_on_appeal(one) }
+
+    for index, filed in row.value().claims {
+      if filed.open_since() is none { continue }
+      found.push(Waiting { serial: row.key(), number: index + 1, filed })
+    }
+  }
+
+  found.sort_by_int(
+    waiting => waiting.filed.open_since() else panic("only open appeals were found")
+  )
+  found.truncate(max_listed)
+  found
 }

@@ -153,6 +153,58 @@ test "the pending list stops at 100 claims, and moves up as they're decided" {
   expect state.pending().map(one => copy one.serial) == List.filled_by(100, i => "R-{100 - i}")
 }
 
+// ## The list of appeals
+
+fn listed_appeals(state: State) -> List<(Text, Int)> {
+  state.open_appeals().map(one => (copy one.serial, one.number))
+}
+
+// Registers a roof for Bob, with this many denied claims.
+fn add_denials(edit state: State, serial: Serial, count: Int) {
+  state.register(serial, roof_of("ann", "bob"))
+  for number in 1..=count {
+    _ = state.file(serial, new_year, 1)
+    _ = state.decide(serial, number, approve: false)
+  }
+}
+
+test "the list of appeals is the start of a plain queue" (roofs: RoofCount, seed: u64) {
+  var state = State {}
+  var denied = List<(Text, Int)>()
+  var queue = List<(Text, Int)>()
+  var rng = random.new(seed)
+  claims_each = min(450 / roofs, 100)
+  for i in 0..roofs {
+    add_denials(edit state, "R-{i}", claims_each)
+    for number in 1..=claims_each { denied.push(("R-{i}", number)) }
+  }
+
+  rng.shuffle(edit denied)
+  for (serial, number) in denied {
+    _ = state.appeal(serial, number, "Flashing")
+    queue.push((serial, number))
+    if rng.below(3) == 0 {
+      (decided, its_number) = queue.remove(rng.below(queue.size))
+      _ = state.decide_appeal(decided, its_number, rng.below(2), "Looked again")
+    }
+  }
+
+  expect listed_appeals(state) == queue.first_items(100)
+}
+
+test "a roof keeps its earliest appeal's place, even if an earlier claim is appealed later" {
+  var state = State {}
+  for i in 0..102 {
+    add_denials(edit state, "R-{i}", 2)
+    _ = state.appeal("R-{i}", 2, "Flashing")
+  }
+
+  _ = state.appeal("R-0", 1, "Flashing")
+  expect listed_appeals(state) == List.filled_by(100, i => ("R-{i}", 2))
+  _ = state.decide_appeal("R-0", 2, 0, "Looked again")
+  expect listed_appeals(state) == List.filled_by(100, i => ("R-{i + 1}", 2))
+}
+
 // ## The rules
 // A rule that allows too much would be proved too, so these try changes that no route makes.
 
