@@ -2,7 +2,8 @@
 import tasks
 import server/scenarios { Reply, kill, power_loss, start }
 import ./scenes {
-  add_roof, certify, client, decide, file, outcome, roof_body, transfer, with_server,
+  add_roof, appeal, certify, client, decide, decide_appeal, file, outcome, roof_body, transfer,
+  with_server,
 }
 
 with scenarios
@@ -10,7 +11,19 @@ with scenarios
 fn shown(serial: Str) -> Reply { client("desk").get("/roofs/{serial}") }
 
 fn sum_of_payouts(roof: Reply) -> Int {
-  List.filled_by(roof.int_at("claims.size"), i => roof.int_at("claims.{i}.payout")).sum()
+  List
+    .filled_by(roof.int_at("claims.size"), i => {
+      is_appealed = roof.json_at("claims.{i}.appeal") != "null"
+      roof.int_at("claims.{i}.payout")
+        + if is_appealed { roof.int_at("claims.{i}.appeal.payout") } else { 0 }
+    })
+    .sum()
+}
+
+// Has Bob claim 600 on R-1, of which the desk allows and pays 100.
+fn add_partial_approval() {
+  number = file("bob", "R-1", 600).int_at("number")
+  expect decide("R-1", number, true, 100, "Gutters").status() == 200
 }
 
 // ## Simultaneous callers
@@ -99,6 +112,53 @@ test "of several claims that race for a claimant's last place, exactly one gets 
     roof = shown("R-1")
     expect roof.int_at("claims.size") == 100
     expect replies.any(reply => reply.body == roof.json_at("claims.99"))
+  })
+}
+
+test "of several appeals of one claim, exactly one counts" {
+  with_server(() => {
+    add_roof("R-1")
+    add_partial_approval()
+    replies = simulate(only: [], () => tasks.map_index(3, i => appeal("bob", "R-1", 1, "Try {i}")))
+    expect replies.map(outcome).sorted() == ["201", "409 duplicate", "409 duplicate"]
+    expect replies.any(
+      reply => "[{reply.body}]" == client("desk").get("/appeals").json_at("claims")
+    )
+  })
+}
+
+test "of several decisions on one appeal, exactly one counts" {
+  with_server(() => {
+    add_roof("R-1")
+    add_partial_approval()
+    _ = appeal("bob", "R-1", 1)
+    replies =
+      simulate(only: [], () => tasks.map_index(3, i => decide_appeal("R-1", 1, 100 + 250 * i)))
+    expect replies.map(outcome).sorted() == ["200", "409 decided", "409 decided"]
+
+    roof = shown("R-1")
+    expect replies.any(reply => reply.body == roof.json_at("claims.0"))
+    expect roof.int_at("paid") == roof.int_at("claims.0.appeal.allowed")
+  })
+}
+
+test "appeals and an approval that race for the last of the price share exactly that" {
+  with_server(() => {
+    add_roof("R-1")
+    for number in 1..=2 {
+      add_partial_approval()
+      _ = appeal("bob", "R-1", number)
+    }
+
+    _ = file("bob", "R-1", 500)
+    payouts = simulate(only: [], () => tasks.map_index(3, i => {
+      if i == 2 { return decide("R-1", 3, true).int_at("payout") }
+      decide_appeal("R-1", i + 1, 600).int_at("appeal.payout")
+    }))
+
+    expect payouts.sorted() == [0, 300, 500]
+    roof = shown("R-1")
+    expect roof.int_at("paid") == 1_000 and sum_of_payouts(roof) == 1_000
   })
 }
 
@@ -207,5 +267,39 @@ test "whatever fails, a claim that's resent with its reference is filed exactly 
     expect outcome(file("bob", "R-1", 5, reference: "INV-7"))
       == if is_filed { "409 duplicate" } else { "201" }
     expect shown("R-1").int_at("claims.size") == 1
+  })
+}
+
+test "whatever fails, an acknowledged appeal or decision on one is kept, and a retry pays once" {
+  set_time_limit(120s)
+  with_server(() => {
+    add_roof("R-1")
+    for _ in 0..2 { add_partial_approval() }
+    _ = appeal("bob", "R-1", 2)
+    (appealed, ruled) = simulate(() => (appeal("bob", "R-1", 1), decide_appeal("R-1", 2, 400)))
+
+    power_loss()
+    start([])
+    roof = shown("R-1")
+    if appealed.end is :status(201) { expect roof.json_at("claims.0") == appealed.body }
+    if ruled.end is :status(200) { expect roof.json_at("claims.1") == ruled.body }
+
+    is_appealed = roof.json_at("claims.0.appeal") != "null"
+    expect outcome(appeal("bob", "R-1", 1)) == if is_appealed { "409 duplicate" } else { "201" }
+    is_open = roof.text_at("claims.1.appeal.status") == "open"
+    expect outcome(decide_appeal("R-1", 2, 400)) == if is_open { "200" } else { "409 decided" }
+    expect shown("R-1").int_at("paid") == 500 and sum_of_payouts(shown("R-1")) == 500
+  })
+}
+
+test "the order of appealing goes on from where it was before a restart" {
+  with_server(() => {
+    add_roof("R-1")
+    for _ in 0..2 { add_partial_approval() }
+    first = appeal("bob", "R-1", 2)
+    if each(true, false) { kill() } else { power_loss() }
+    start([])
+    second = appeal("bob", "R-1", 1)
+    expect client("desk").get("/appeals").json_at("claims") == "[{first.body},{second.body}]"
   })
 }
