@@ -1,0 +1,2 @@
+
+945916846 3786 18 2 1780

@@ -1,0 +1,1 @@
+Öp‚?%±I&ÑÓW"#¿MxÇþwvÊ‹ïÉ»Üo	

@@ -1,0 +1,55 @@
+#!/usr/bin/env python3
+"""Starts the built server on data that the last build without appeals wrote.
+
+In it, Bob has claimed 2,001 at 80% three times on each of two roofs. On each, claim 1 was approved,
+2 was denied, and 3 is pending. R-1 has since been sold to Cat. R-2's price of 1,000 has run out.
+"""
+import os
+import shutil
+import sys
+
+HERE = os.path.dirname(os.path.abspath(__file__))
+sys.path.insert(0, os.path.join(HERE, "lib"))
+from desk import Client, start
+
+NAMES = ["desk", "ann", "bob", "cat"]
+GROUNDS = {"grounds": "It was hail"}
+
+
+def shown(serial):
+    return Client().must("desk", "GET", f"/roofs/{serial}")
+
+
+shutil.copytree(os.path.join(HERE, "data_before_appeals"), "data")
+server = start(NAMES, ".")
+try:
+    client = Client()
+    assert client.must("desk", "GET", "/appeals") == {"claims": []}
+    for serial, paid, on_appeal in [("R-1", 1_600, 800), ("R-2", 1_000, 0)]:
+        decisions = [
+            (claim["status"], claim["allowed"], claim["reason"], claim["payout"], claim["appeal"])
+            for claim in shown(serial)["claims"]
+        ]
+        assert decisions == [
+            ("approved", 2_001, None, paid, None),
+            ("denied", 0, None, 0, None),
+            ("pending", None, None, 0, None),
+        ], decisions
+
+        claims = f"/roofs/{serial}/claims"
+        assert client.call("bob", "POST", f"{claims}/1/appeal", GROUNDS) == (409, {"error": "in_full"})
+        appealed = client.must("bob", "POST", f"{claims}/2/appeal", GROUNDS)
+        assert client.must("desk", "GET", "/appeals") == {"claims": [appealed]}
+        client.must("desk", "POST", f"{claims}/2/appeal/decision", {"allowed": 1_001, "reason": "So it was"})
+        assert shown(serial)["paid"] == paid + on_appeal
+
+    in_part = {"approve": True, "allowed": 500, "reason": "Gutters"}
+    assert client.must("desk", "POST", "/roofs/R-1/claims/3/decision", in_part)["payout"] == 400
+
+    roofs = [shown("R-1"), shown("R-2")]
+    server.kill()
+    server.wait()
+    server = start(NAMES, ".")
+    assert [shown("R-1"), shown("R-2")] == roofs
+finally:
+    server.kill()
