@@ -4,7 +4,8 @@
     PROGRAM=tmp/main PORT=8080 slow/fill_to_the_caps.py [ROOFS]
 
 ROOFS of the 100,000 roofs get all 200 of their claims, each with the longest reference. The default
-is 1,000, and the most is 99,999, which takes hours.
+is 1,000, and the most is 99,999, which takes hours. Then the claims on 100 of them are denied and
+appealed, and the appeals decided, all with the longest texts.
 """
 import os
 import sys
@@ -18,6 +19,7 @@ from desk import LIMIT, Client, race_for_last_place, roof, start
 
 NAMES = ["desk"] + [f"user-{i}" for i in range(1_001)]
 WORKERS = 16
+LONGEST_TEXT = "x" * 300
 
 
 def serial_of(index):
@@ -49,6 +51,23 @@ def file_claims(indexes):
         file_100(holder_of(index), path)
         client.must(holder_of(index), "POST", f"{path}/transfers", {"to": buyer})
         file_100(buyer, path)
+
+
+def deny_and_appeal(indexes):
+    client = Client()
+    for index in indexes:
+        for number in range(1, 201):
+            path = f"/roofs/{serial_of(index)}/claims/{number}"
+            denied = client.must("desk", "POST", f"{path}/decision", {"approve": False, "reason": LONGEST_TEXT})
+            client.must(denied["claimant"], "POST", f"{path}/appeal", {"grounds": LONGEST_TEXT})
+
+
+def grant_appeals(indexes):
+    client = Client()
+    for index in indexes:
+        for number in range(1, 201):
+            path = f"/roofs/{serial_of(index)}/claims/{number}/appeal/decision"
+            client.must("desk", "POST", path, {"allowed": 1_000, "reason": LONGEST_TEXT})
 
 
 def in_parallel(work, indexes):
@@ -90,6 +109,16 @@ def fill(full_roofs):
         in_parallel(file_claims, range(full_roofs))
 
 
+def hear_appeals(indexes):
+    with timed(f"{len(indexes) * 200:,} denials and appeals"):
+        in_parallel(deny_and_appeal, indexes)
+    with timed("the list of appeals"):
+        assert len(Client().must("desk", "GET", "/appeals")["claims"]) == min(100, len(indexes) * 200)
+    with timed(f"{len(indexes) * 200:,} decisions on appeals"):
+        in_parallel(grant_appeals, indexes)
+    assert Client().must("desk", "GET", "/appeals") == {"claims": []}
+
+
 def main(full_roofs, folder):
     server = start(NAMES, folder)
     try:
@@ -108,6 +137,9 @@ def main(full_roofs, folder):
         with timed("a decision"):
             path = f"/roofs/{serial_of(0)}/claims/100/decision"
             assert Client().must("desk", "POST", path, {"approve": True})["payout"] == 1_000_000_000
+        print_memory(server)
+
+        hear_appeals(range(1, min(full_roofs, 101)))
         print_memory(server)
     finally:
         server.kill()

@@ -44,6 +44,20 @@ try:
     approved = send_largest("desk", "POST", f"{claims}/200/decision", {"approve": True})
     assert approved["payout"] == 1_000_000_000
 
+    # JSON writes each quote as two bytes, so this makes the longest replies.
+    text = '"' * 300
+    appealed = []
+    for number, claim in enumerate(filed[:199], 1):
+        path = f"{claims}/{number}"
+        send_largest("desk", "POST", f"{path}/decision", {"approve": True, "allowed": 999_999_999, "reason": text})
+        appealed.append(send_largest(claim["claimant"], "POST", f"{path}/appeal", {"grounds": text}))
+    assert send_largest("desk", "GET", "/appeals", dearest) == {"claims": appealed[:100]}
+
+    in_full = {"allowed": 1_000_000_000, "reason": text}
+    ruled = [send_largest("desk", "POST", f"{claims}/{number}/appeal/decision", in_full) for number in range(1, 200)]
+    assert send_largest("bob", "GET", f"{claims}/100", dearest) == ruled[99]
+    assert send_largest("ann", "GET", f"/roofs/{SERIAL}", dearest)["claims"] == ruled + [approved]
+
     assert Client().call("cat", "POST", claims, b" " * 1_000_000) == TOO_LARGE
     assert Client().call("eve", "POST", claims, b" " * 1_000_000) == (401, {"error": "unauthorized"})
 finally:
