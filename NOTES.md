@@ -37,7 +37,8 @@
 - Certifying someone who is certified already succeeds, even at the cap of 1,000.
 - A claim whose covered amount rounds down to 0 is still filed.
 - A decision that has `allowed` and no `reason` is `missing`, even if it's a denial or `allowed` is
-  null. An `allowed` that's out of range is `malformed`, even if the claim or appeal couldn't be decided.
+  null. An `allowed` that's out of range is `malformed`, even if the claim or appeal couldn't be
+  decided.
 - `in_full` goes by the claim's own `allowed`. So appealing again is `duplicate`, even after an appeal
   that allowed the whole cost. A claim that was allowed in full is `in_full`, even if the price cut
   its payout.

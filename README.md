@@ -1,7 +1,7 @@
 # Roof Warranty Claim Desk
 
 An HTTP service where certified installers register roofs, owners claim repairs, and a warranty desk
-decides the claims. SPEC.md has its routes and rules.
+decides the claims and hears appeals. SPEC.md has its routes and rules.
 
 ## Running it
 `stet build` writes the program to tmp/main. It listens on 127.0.0.1, and keeps its data in DATA.
@@ -41,21 +41,61 @@ which `GET /roofs/R-1` shows. A reference is 1 to 40 ASCII letters, digits or hy
 case-sensitive. It stays used even if its claim is denied. Without one, each repeat is a separate
 claim, and could be paid again.
 
+### An appeal
+Bob claims a $6,000 bill at 70% cover. Say that it gets number 3, as it does after the calls above.
+The desk leaves out $2,500 of gutters, and so pays $2,450:
+
+    call b-token POST /roofs/R-1/claims '{"date":"2026-03-01","cost":600000}'
+    call d-token POST /roofs/R-1/claims/3/decision '{"approve":true,"allowed":350000,"reason":"Gutters are not covered"}'
+
+Bob reads the reason and appeals. He could do both even if he had sold the roof:
+
+    call b-token GET /roofs/R-1/claims/3
+    call b-token POST /roofs/R-1/claims/3/appeal '{"grounds":"$1,000 of that line is flashing"}'
+
+The desk finds the appeal on its list, and gives the new total that it allows, which pays $700 more:
+
+    call d-token GET /appeals
+    call d-token POST /roofs/R-1/claims/3/appeal/decision '{"allowed":450000,"reason":"Flashing is covered"}'
+
+The claim keeps its first decision, so add the two payouts to get all that it paid. It now ends:
+
+    "status":"approved","allowed":350000,"reason":"Gutters are not covered","payout":245000,
+    "appeal":{"grounds":"$1,000 of that line is flashing","status":"granted","allowed":450000,
+              "reason":"Flashing is covered","payout":70000}}
+
+Allowing 350000 again would have dismissed the appeal. Either way, there's no second one.
+
+### Upgrading
+Data from before appeals opens as it is. Its approvals allowed their whole cost, and its denials can
+be appealed. Take a backup first, since the older build refuses data that has a reason or an appeal.
+
 ### Memory
 The data is held in memory too, and should fit in half of what the server has. The caps allow 100,000
-roofs and 20 million claims. With that many, references of 40 bytes and names of 6, the server took
-4.2 GB and restarted in under 25 seconds. Give such a desk 9 GB. Each claim holds its claimant's name,
-so allow 40 MB more for each further byte in a typical name.
+roofs and 20 million claims. With that many, references of 40 bytes, names of 6 and no reasons or
+appeals, the server took 4.7 GB and restarted in under 25 seconds. Give such a desk 10 GB. Each claim
+holds its claimant's name, so allow 40 MB more for each further byte in a typical name.
+
+Reasons and grounds add about their own length, and an appeal about 100 bytes besides. The first two
+columns were measured on a million claims, with texts of the full 300 bytes, and the last is scaled
+up from that.
+
+| Each claim has | A million claims add | And restart later by | At the caps, give the server |
+|---|---|---|---|
+| a reason | 0.3 GB | 2.5 s | 22 GB |
+| a reason, and a decided appeal | 1.05 GB | 6 s | 52 GB |
 
 ## What's proved
 **The arithmetic** (src/coverage.stet, src/roof.stet)
 - **P1.** For any nonnegative age and cost, the covered amount is exactly R4's, and never above the
   cost. A roof's age is R3's count of anniversaries.
-- **P2.** Approval is allowed exactly when a claim is pending. It gives R6's payout, and a new `paid`
-  that's the old one plus the payout, and never above the price.
-- A roof's `paid` is always the sum of its payouts, and at most its price. Only an approved claim has
-  a payout, and that's never more than its cost. An approval pays less than is covered only if it
-  leaves nothing of the price.
+- **P2.** Approval is allowed exactly when a claim is pending. It pays what's due, as far as the
+  price goes, and gives a new `paid` that's the old one plus the payout, and never above the price.
+- A roof's `paid` is always the sum of its claims' and appeals' payouts, and at most its price. Only
+  an approved claim has a payout of its own.
+- A claim and its appeal together pay the claim's rate on the amount last allowed. They pay less only
+  if nothing is left of the price, and never more than `covered` or the cost.
+- No appeal takes money back. One that's open or dismissed pays nothing.
 
 **What's saved, whichever route saves it** (src/state_rules.stet). These are checked at every change
 as well, and no change may skip their proofs.
@@ -64,28 +104,37 @@ as well, and no change may skip their proofs.
   roof's installer, price and date never change.
 - Only its owner transfers a roof or claims on it, and neither after the second transfer. A transfer
   is to someone else, and always counts.
-- A new claim is pending, is dated no earlier than the installation, has R4's percent and covered
-  amount for its date, and is queued behind all earlier claims. An expired or exhausted roof gets
-  none.
+- A new claim is pending, has no appeal, is dated no earlier than the installation, has R4's percent
+  and covered amount for its date, and is queued behind all earlier claims. An expired or exhausted
+  roof gets none.
 - A new claim never has the reference of another by the same claimant on the same roof.
-- A claim only changes when the desk decides it, once. An approval pays exactly R6's payout.
+- Apart from its appeal, a claim only changes when the desk decides it, once. An approval pays exactly
+  R6's payout, and has a reason if it allows just part of the cost.
+- Only its claimant appeals a claim, once, and only after a decision that didn't allow it all. The
+  appeal starts open, and is queued behind all earlier ones.
+- An appeal only changes when the desk decides it, once. That allows from the claim's `allowed` to its
+  cost, and pays exactly R9's payout.
 - No change goes past any of the five caps.
 
 **A valid change isn't refused** (src/state.stet, src/roof.stet). Once a handler has accepted the
-caller and read the body, certifying, registering, transferring, filing and deciding succeed exactly
-when R2, R5 to R7 and the caps allow. They store the roof, owner, date, cost, reference or decision
-that the handler passed. They change no other installer or roof, and a decision changes no other
-claim. Void roofs never count toward an owner's 10,000, nor a seller's claims toward the buyer's 100.
+caller and read the body, certifying, registering, transferring, filing, deciding, appealing and
+deciding an appeal succeed exactly when R2, R5 to R9 and the caps allow. They store the roof, owner,
+date, cost, reference, decision, allowed amount, reason or grounds that the handler passed. They change
+no other installer or roof, and a decision or an appeal changes no other claim. Void roofs never count
+toward an owner's 10,000, nor a seller's claims toward the buyer's 100.
 The handlers' own refusals are only tested, and a full disk or memory can still refuse a valid change.
 
 **What's shown** (src/routes.stet, src/replies.stet, src/state.stet)
 - `GET /roofs/{serial}` succeeds for nobody but the desk, the installer and the owner, and
-  `GET /pending` for nobody but the desk.
+  `GET /pending` and `GET /appeals` for nobody but the desk.
 - Those three are shown the roof's exact fields and claims, and anyone else gets the same `forbidden`,
   whatever it holds. That the route looks up the roof that was asked for is only tested.
+- One claim is shown, with its exact fields and appeal, to just those three and its claimant. So a
+  seller gets the same `forbidden` for any of the buyer's claims. That the route passes on the right
+  caller, roof and number is only tested.
 - The pending list has at most 100 claims. Each is a stored claim that's pending, and they're in the
   order of filing. An empty list would meet that too: that it has the earliest ones, once each, is
-  only tested.
+  only tested. The same goes for the list of open appeals, in the order of appealing.
 
 The proofs take the server library's word for who is calling and for what the store does, including
 its counts by an index. The rules judge each change, and don't go back over rows that are already
@@ -97,6 +146,9 @@ saved.
   races have to give the replies of calls that are made one at a time (src/against_model.tests).
 - That a claim which is resent at the same moment, or after a kill or a power failure, is filed
   exactly once (src/promises.tests).
+- That exactly one counts of several appeals of a claim at the same moment, or of several decisions on
+  an appeal, and that a retry after a failure pays once (src/promises.tests).
+- That data from before appeals opens, and can be appealed (test/open_old_data.py).
 - That exactly one caller wins a race for the last place under a cap, and the rest get `limit`.
   test/race_for_the_caps.py tries four caps on the built program. The cap of 100,000 roofs is raced
   in slow/fill_to_the_caps.py, which has to be run by hand.
@@ -107,6 +159,9 @@ saved.
 - That no route tells an outsider a roof's owner, its claims' costs and decisions, or whether it's
   void or exhausted (src/privacy.tests). The spec does let them learn that a serial is used, and how
   many claims it has. How long a reply takes isn't tested.
+- That no route tells a seller the buyer's costs, reasons or appeals, or whether the roof is void or
+  exhausted (src/privacy.tests). The exception is a payout of their own that the price cuts short,
+  which is an open question in NOTES.md.
 - That a browser's cookies and origin don't let a stranger in, or keep out a call that's labelled as
   JSON (src/main.tests).
 - That someone who has left TOKENS can be decertified, and that any other use of their name is
