@@ -1,9 +1,7 @@
 # Notes
 
 ## Open questions about the spec
-- **May a seller's payout tell them that the price has run out?** A seller is to see nothing of the
-  roof but their own claims. Yet if one of those, or its appeal, pays less than its rate, they can
-  work out how much of the price the buyer's claims had taken. The payout is shown all the same.
+None.
 
 ## What must always hold
 1. A roof never pays out more than its installed price, and `paid` is the sum of its claims' and

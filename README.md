@@ -161,7 +161,7 @@ saved.
   many claims it has. How long a reply takes isn't tested.
 - That no route tells a seller the buyer's costs, reasons or appeals, or whether the roof is void or
   exhausted (src/privacy.tests). The exception is a payout of their own that the price cuts short,
-  which is an open question in NOTES.md.
+  which the spec lets them see.
 - That a browser's cookies and origin don't let a stranger in, or keep out a call that's labelled as
   JSON (src/main.tests).
 - That someone who has left TOKENS can be decertified, and that any other use of their name is
