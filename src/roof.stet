@@ -19,7 +19,7 @@ pub type Remark = Text where 1 <= it.size <= 300 and it.bytes.all(c => c >= ' ' 
 
 pub type Transfers = Int where 0 <= it <= 2
 
-// What's settled at registration.
+// What's settled at registration. Only the date can be corrected.
 pub data Terms { installer: Text, price: Cents, installed: Date }
 
 // The desk's decision on an appeal. `allowed` is the new total, and `payout` is on top of the
@@ -290,4 +290,45 @@ pub fn Roof.decide_appeal(edit self, number: Int, allowed: Int, reason: Remark) 
   ruling = Ruling { allowed, reason, payout }
   @claims[number - 1].appeal = Frozen.of(Appeal { ..appeal.value, ruling })
   @paid += payout
+}
+
+pub spec fn Roof.takes_correction(self, installed: Date) -> Bool {
+  installed == @terms.installed or every one in @claims {
+    installed <= one.date
+      and (one.status == :pending
+        or one.percent == max(0, 100 - 5 * coverage.age(installed, one.date)))
+  }
+}
+
+// R10. A decided claim can neither take a new rate nor keep a wrong one, so the date may only move
+// as far as leaves its rate right.
+pub fn Roof.correct(edit self, installed: Date) {
+  claim succeeds == (old self).takes_correction(installed)
+  claim if succeeds { @terms.installed == installed }
+  claim if fails or installed == old @terms.installed { self == old self }
+
+  // Nobody gains or loses a cent that was paid, and no decided claim changes.
+  claim @paid == old @paid and @claims.size == old @claims.size
+  claim every i in 0..@claims.size {
+    (old @claims)[i].status == :pending or @claims[i] == (old @claims)[i]
+  }
+
+  if installed == @terms.installed { return }
+  if @claims.any(one => one.date < installed) { fail Refusal.malformed }
+  if @claims.any(one => one.status != :pending and one.rate_from(installed) != one.percent) {
+    fail Refusal.decided
+  }
+
+  @terms.installed = installed
+  for edit one in @claims {
+    if one.status != :pending { continue }
+    one.percent = one.rate_from(installed)
+    one.covered = coverage.share(one.cost, one.percent)
+  }
+}
+
+fn Claim.rate_from(self, installed: Date) -> Percent {
+  require installed <= @date
+
+  coverage.percent(coverage.age(installed, @date))
 }

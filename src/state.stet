@@ -143,6 +143,26 @@ pub fn State.transfer(edit self, serial: Str, to: Str) -> Roof {
   roof
 }
 
+// Returns the roof as it is afterward.
+pub fn State.correct(edit self, serial: Str, installed: Date) -> Roof {
+  claim succeeds == ((old @roofs).row(serial) is some(was) and was.takes_correction(installed))
+  claim if succeeds {
+    @roofs.row(serial) == result and result.terms.installed == installed
+  }
+
+  claim @only_roof_changed(old self, serial)
+
+  // It's safe to resend.
+  claim if (old @roofs).row(serial)?.terms.installed == installed {
+    succeeds and (old @roofs).row(serial) == result
+  }
+
+  var roof = @roof(serial)
+  roof.correct(installed)
+  @roofs.put(serial, roof)
+  roof
+}
+
 fn State.check_room_to_own(self, name: Str) {
   if @roofs.count_by(it => it.owner, name) >= max_owned_by_one { fail Refusal.limit }
 }

@@ -1,7 +1,8 @@
 import random
-import ./roof { Ruling, Terms, forged }
+import ./roof { Ruling, Terms, forged, redated }
 
 const new_year = Date { year: 2020, month: 1, day: 1 }
+const a_year_earlier = Date { ..new_year, year: 2019 }
 
 fn roof_of(installer: Str, owner: Str) -> Roof {
   Roof(Terms { installer, price: 1_000, installed: new_year }, owner)
@@ -244,10 +245,11 @@ test "a new roof has no claims or transfers" {
   expect not allows(with_one_roof(), "ann", state => state.register("R-2", each(claimed, moved)))
 }
 
-test "a roof is never removed, and keeps its terms" {
-  caller = each("ann", "bob", "desk")
-  dearer = Roof(Terms { installer: "ann", price: 1_001, installed: new_year }, "bob")
-  expect not allows(with_one_roof(), caller, state => state.roofs.put("R-1", dearer))
+test "a roof is never removed, and keeps its installer and price" {
+  (caller, installed) = (each("ann", "bob", "desk"), each(new_year, a_year_earlier))
+  (installer, price) = each<(Text, Cents)>(("ann", 1_001), ("cat", 1_000))
+  changed = Roof(Terms { installer, price, installed }, "bob")
+  expect not allows(with_one_roof(), caller, state => state.roofs.put("R-1", changed))
   expect not allows(with_one_roof(), caller, state => state.roofs.remove("R-1"))
 }
 
@@ -486,4 +488,69 @@ test "an appeal allows no less than its claim, and pays the rest of the rate, as
   _ = before.decide("R-1", 2, approve: true)  // This leaves 50 of the price.
   expect allows_claims(before, "desk", ruled(before, 600, 50))
   expect not allows_claims(before, "desk", ruled(before, 600, 49))
+}
+
+// ## The rules on corrections
+
+// Bob's roof, R-1, has the claim `at_80_percent`, which the desk may have decided.
+fn with_claim_at_80(approve: Bool? = none) -> State {
+  var state = with_one_roof()
+  _ = state.file("R-1", at_80_percent.date, at_80_percent.cost)
+  if approve is some(decision) { _ = state.decide("R-1", 1, decision) }
+  state
+}
+
+// Says whether the desk may give R-1 this date and these claims.
+fn allows_correction(before: State, installed: Date, claims: List<Claim>) -> Bool {
+  corrected = redated(forged(before.roof("R-1"), claims), installed)
+  allows(before, "desk", state => state.roofs.put("R-1", corrected))
+}
+
+// This leaves `at_80_percent` at its rate, and `a_year_earlier` takes it to 75%.
+const midsummer = Date { ..new_year, month: 6, day: 24 }
+
+fn at_75_percent(filed: Claim) -> Claim { Claim { ..filed, percent: 75, covered: 750 } }
+
+test "only the desk corrects a date" {
+  (caller, before) = (each("ann", "bob", "desk", ""), each(with_one_roof(), with_claim_at_80()))
+  expect allows(before, caller, state => _ = state.correct("R-1", a_year_earlier))
+    == (caller == "desk")
+}
+
+test "a correction leaves every claim at the rate for its date" {
+  expect allows_correction(with_claim_at_80(), a_year_earlier, [at_75_percent(at_80_percent)])
+  before = with_claim_at_80(each(none, true, false))
+  claims = before.roof("R-1").claims
+  expect allows_correction(before, midsummer, claims)
+  expect not allows_correction(before, a_year_earlier, claims)
+  expect not allows_correction(before, Date { ..new_year, year: 2025 }, claims)
+}
+
+test "a claim only gets a new rate while it's pending, and by a correction" {
+  expect not allows_correction(with_claim_at_80(), new_year, [at_75_percent(at_80_percent)])
+  before = with_claim_at_80(each(true, false))
+  expect not allows_correction(before, a_year_earlier, before.roof("R-1").claims.map(at_75_percent))
+}
+
+test "a correction changes nothing else of a claim, and removes none" {
+  claims: List<Claim> = each(
+    [],
+    [approved(at_80_percent, 800)],
+    [Claim { ..at_80_percent, status: :denied }],
+    [Claim { ..at_80_percent, sequence: 1 }],
+    [Claim { ..at_80_percent, reference: "INV-7" }],
+    [Claim { ..at_80_percent, cost: 1_000 }],
+  )
+
+  expect not allows_correction(with_claim_at_80(), midsummer, claims)
+}
+
+test "a correction doesn't transfer a roof or claim on it, even if it's the desk's own" {
+  var before = with_one_roof()
+  _ = before.transfer("R-1", "desk")
+  is_transfer = each(true, false)
+  expect not allows(before, "desk", state => {
+    _ = state.correct("R-1", a_year_earlier)
+    if is_transfer { _ = state.transfer("R-1", "cat") } else { _ = state.file("R-1", new_year, 1) }
+  })
 }

@@ -32,11 +32,37 @@ pub State is saved_state.Stored {
     proved require kept_start_fresh
 
     terms_stay = roofs.all_changes(before.roofs, (_, old_roof, new_roof) => {
-      old_roof is none or new_roof?.terms == old_roof?.terms
+      old_roof is none
+        or (new_roof?.terms.installer == old_roof?.terms.installer
+          and new_roof?.terms.price == old_roof?.terms.price)
     })
 
-    kept_terms_stay = tx.keeps_rule("a roof is never removed, and keeps its terms", terms_stay)
+    kept_terms_stay =
+      tx.keeps_rule("a roof is never removed, and keeps its installer and price", terms_stay)
     proved require kept_terms_stay
+
+    desk_corrects = all_corrections(before, after, (was, now) => {
+      by_desk
+        and now.paid == was.paid
+        and now.owner == was.owner
+        and now.transfers == was.transfers
+        and now.claims.size == was.claims.size
+        and every i in 0..was.claims.size { is_same_but_for_rate(was.claims[i], now.claims[i]) }
+    })
+
+    kept_desk_corrects = tx.keeps_rule(
+      "only the desk corrects a date, which changes nothing else but pending claims' rates",
+      desk_corrects,
+    )
+    proved require kept_desk_corrects
+
+    stay_rated = all_corrections(before, after, (_, now) => {
+      now.claims.all(one => is_rated(one, now.terms.installed))
+    })
+
+    kept_stay_rated =
+      tx.keeps_rule("a correction leaves every claim at the rate for its date", stay_rated)
+    proved require kept_stay_rated
 
     owner_transfers = all_edits(before, after, (was, now) => {
       (now.owner == was.owner and now.transfers == was.transfers)
@@ -63,15 +89,17 @@ pub State is saved_state.Stored {
       tx.keeps_rule("only its owner claims on a roof, and not once it's void", owner_claims)
     proved require kept_owner_claims
 
+    // `desk_corrects` covers a correction.
     desk_decides = all_edits(before, after, (was, now) => {
-      was.claims.size <= now.claims.size and every i in 0..was.claims.size {
-        now.claims[i] == Claim { ..was.claims[i], appeal: now.claims[i].appeal }
-          or (by_desk and is_decision(was.claims[i], now.claims[i]))
-      }
+      is_correction(was, now)
+        or (was.claims.size <= now.claims.size and every i in 0..was.claims.size {
+          now.claims[i] == Claim { ..was.claims[i], appeal: now.claims[i].appeal }
+            or (by_desk and is_decision(was.claims[i], now.claims[i]))
+        })
     })
 
     kept_desk_decides = tx.keeps_rule(
-      "apart from its appeal, a claim only changes when the desk decides it, once",
+      "apart from its appeal or a correction, a claim only changes when the desk decides it, once",
       desk_decides,
     )
     proved require kept_desk_decides
@@ -232,6 +260,11 @@ fn all_edits(before: State, after: State, rule: fn(Roof, Roof) -> Bool) -> Bool 
   })
 }
 
+// Tests each roof whose date a change corrected, as it was and as it is now.
+fn all_corrections(before: State, after: State, rule: fn(Roof, Roof) -> Bool) -> Bool {
+  all_edits(before, after, (was, now) => not is_correction(was, now) or rule(was, now))
+}
+
 // Tests each claim that a change added, with its roof as it is now. By `start_fresh`, a new roof
 // has none.
 fn all_new_claims(before: State, after: State, rule: fn(Roof, Claim) -> Bool) -> Bool {
@@ -241,7 +274,7 @@ fn all_new_claims(before: State, after: State, rule: fn(Roof, Claim) -> Bool) ->
 }
 
 // Tests each claim that an edited roof already had, given the roof as it was, and then the claim as
-// it was and as it is now. By `desk_decides`, none is removed.
+// it was and as it is now. By `desk_decides` and `desk_corrects`, none is removed.
 fn all_old_claims(before: State, after: State, rule: fn(Roof, Claim, Claim) -> Bool) -> Bool {
   all_edits(before, after, (was, now) => {
     every i in 0..min(was.claims.size, now.claims.size) { rule(was, was.claims[i], now.claims[i]) }
@@ -282,4 +315,13 @@ fn is_decision(was: Claim, now: Claim) -> Bool {
 
 fn is_ruling(was: Appeal, now: Appeal) -> Bool {
   was.ruling is none and now == Appeal { ..was, ruling: now.ruling }
+}
+
+fn is_correction(was: Roof, now: Roof) -> Bool { now.terms.installed != was.terms.installed }
+
+// Only a pending claim may have another rate.
+fn is_same_but_for_rate(was: Claim, now: Claim) -> Bool {
+  now == was
+    or (was.status == :pending
+      and now == Claim { ..was, percent: now.percent, covered: now.covered })
 }
