@@ -98,6 +98,7 @@ test "a browser's headers change no reply, except to a signed-in call that looks
       ("desk", "PUT", "/installers/ann", "400 missing"),
       ("ann", "POST", "/roofs", "400 missing"),
       ("bob", "GET", "/roofs/R-1", "200"),
+      ("desk", "PUT", "/roofs/R-1/installed", "400 missing"),
       ("bob", "POST", "/roofs/R-1/transfers", "400 missing"),
       ("bob", "POST", "/roofs/R-1/claims", "400 missing"),
       ("desk", "POST", "/roofs/R-1/claims/1/decision", "400 missing"),
@@ -372,5 +373,55 @@ test "the owner's examples of an appeal" {
     )
 
     expect_reply(client("cat").get("/roofs/R-2"), 200, `{"owner":"cat","paid":6801}`)
+  })
+}
+
+test "the owner's examples of a correction" {
+  with_server(() => {
+    (desk, ann, bob) = (client("desk"), client("ann"), client("bob"))
+    _ = certify("ann", true)
+    expect_reply(
+      ann.post("/roofs", `{"serial":"R-3","owner":"bob","price":900000,"installed":"2012-05-10"}`),
+      201,
+      `{"serial":"R-3","installed":"2012-05-10"}`,
+    )
+
+    expect_reply(
+      bob.post("/roofs/R-3/claims", `{"date":"2026-05-09","cost":10001,"reference":"INV-9"}`),
+      201,
+      `{"number":1,"percent":35,"covered":3500,"status":"pending"}`,
+    )
+
+    path = "/roofs/R-3/installed"
+    expect outcome(ann.put(path, `{"installed":"2021-05-10"}`)) == "403 forbidden"
+    expect outcome(desk.put(path, `{"installed":"2026-05-10"}`)) == "400 malformed"
+
+    corrected = desk.put(path, `{"installed":"2021-05-10"}`)
+    expect_reply(
+      corrected,
+      200,
+      `{"serial":"R-3","installer":"ann","owner":"bob","price":900000,"installed":"2021-05-10","paid":0,"transfers":0,"void":false}`,
+    )
+
+    expect corrected.int_at("claims.size") == 1
+    expect_fields(
+      corrected.json_at("claims.0"),
+      `{"number":1,"reference":"INV-9","date":"2026-05-09","cost":10001,"percent":80,"covered":8000,"status":"pending","payout":0}`,
+    )
+
+    kill()
+    start([])
+
+    expect_reply(
+      bob.post("/roofs/R-3/claims", `{"date":"2033-01-01","cost":1000}`),
+      201,
+      `{"number":2,"percent":45,"covered":450,"status":"pending"}`,
+    )
+
+    expect_reply(
+      desk.post("/roofs/R-3/claims/1/decision", `{"approve":true}`),
+      200,
+      `{"number":1,"percent":80,"covered":8000,"status":"approved","allowed":10001,"payout":8000}`,
+    )
   })
 }

@@ -4,7 +4,7 @@
 import server/scenarios { Reply, anonymous }
 import server/two_worlds
 import ./scenes {
-  add_roof, appeal, certify, client, decide, file, roof_body, transfer, with_server,
+  add_roof, appeal, certify, client, correct, decide, file, roof_body, transfer, with_server,
 }
 
 with scenarios
@@ -46,6 +46,7 @@ test "another installer and owner can't tell what became of a roof" {
     // The handlers read their own bodies, so the test can't make these up.
     _ = cat.post("/roofs", roof_body("R-1"))
     _ = cat.post("/roofs/R-1/claims/1/decision", `{"approve":true}`)
+    for date in ["2010-01-01", "2020-02-29", "2021-01-01"] { _ = correct("R-1", date, "cat") }
     _ = appeal("cat", "R-1", 1)
     _ = cat.post("/roofs/R-1/claims/1/appeal/decision", ruling)
     for serial in ["R-1", "R-2"] {
@@ -92,6 +93,7 @@ test "a seller can't tell what became of a roof after the sale" {
 
     _ = file("bob", "R-1", 5)
     _ = transfer("bob", "R-1", "cat")
+    _ = correct("R-1", "2010-01-01", "bob")
     for number in 1..=2 {
       _ = appeal("bob", "R-1", number)
       _ = bob.post("/roofs/R-1/claims/{number}/appeal/decision", ruling)

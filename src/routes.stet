@@ -16,6 +16,7 @@ pub fn add_routes(edit router: http.Router<Text>) {
   router.write("PUT /installers/:name*", set_certified)
   router.write("POST /roofs", register_roof)
   router.read("GET /roofs/:serial", show_roof)
+  router.write("PUT /roofs/:serial/installed", correct_date)
   router.write("POST /roofs/:serial/transfers", transfer_roof)
   router.write("POST /roofs/:serial/claims", file_claim)
   router.read("GET /roofs/:serial/claims/:number", show_claim)
@@ -76,6 +77,15 @@ fn show_roof(caller: Caller, request: Request, serial: Str) -> RoofReply {
   ) catch Refusal(refusal) {
     fail refusal.to_error()
   }
+}
+
+fn correct_date(caller: Caller, request: Request, serial: Str, body: Body) -> Response {
+  change(request, caller, (state, user) => {
+    _ = state.roof(serial)  // An unknown roof comes ahead of a wrong caller.
+    if not is_desk(user) { fail Refusal.forbidden }
+    installed = Fields(body.bytes, ["installed"]).date("installed")
+    http.json_of(200, RoofReply(serial, state.correct(serial, installed)))
+  })
 }
 
 fn transfer_roof(caller: Caller, request: Request, serial: Str, body: Body) -> Response {

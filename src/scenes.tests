@@ -50,6 +50,11 @@ pub fn add_roof(serial: Str) {
   expect client("ann").post("/roofs", roof_body(serial)).status() == 201
 }
 
+pub fn correct(serial: Str, installed: Str, caller: Str = "desk") -> Reply {
+  body = json.object().put("installed", installed).finish()
+  client(caller).put("/roofs/{serial}/installed", body)
+}
+
 pub fn transfer(caller: Str, serial: Str, to: Str) -> Reply {
   client(caller).post("/roofs/{serial}/transfers", json.object().put("to", to).finish())
 }
