@@ -15,6 +15,7 @@ const serials: List<Text> = ["R-1", "R-2", "r-1"]
 const amounts: List<Int> = [0, 1, 19, 600, 600, 1_001, 1_000_000_000, 1_000_000_001]
 const parts: List<Int> = [0, 1, 1, 7, 19, 19, 333, 599, 600, 601, 1_000_000_000]
 const installations: List<Int> = [2020_02_29, 2020_03_01, 2019_12_31]
+const corrections: List<Int> = installations + [2001_03_01, 2019_03_01, 2021_02_28]
 const repairs: List<Int> = [2020_02_29, 2021_02_28, 2021_03_01, 2024_02_29, 2039_12_31, 2040_02_29]
 const references: List<Text?> = [none, none, none, "INV-7", "INV-7", "INV-7", "inv-7", "INV 7"]
 const remarks: List<Text> = ["Gutters", "Flashing", "See \"é\"", " ", "Hail", "Two\nlines"]
@@ -38,7 +39,7 @@ fn draw(edit rng: Rng, model: Model) -> Request {
   allowed = if rng.below(2) == 0 { some(pick(edit rng, parts)) } else { none }
 
   // Until there's a roof, most requests certify or register.
-  kinds = if model.roofs.is_empty() and rng.below(4) > 0 { 5 } else { 25 }
+  kinds = if model.roofs.is_empty() and rng.below(4) > 0 { 5 } else { 28 }
   var request = match rng.below(kinds) {
     0 | 1 => Request { caller: "desk", action: :certify(person, is_yes) }
     2..=4 => Request {
@@ -61,7 +62,8 @@ fn draw(edit rng: Rng, model: Model) -> Request {
       caller: "desk",
       action: :decide_appeal(serial, number, allowed else as_before, remark),
     }
-    23 => Request { caller: "desk", action: :list_appeals }
+    23..=25 => Request { caller: "desk", action: :correct(serial, pick(edit rng, corrections)) }
+    26 => Request { caller: "desk", action: :list_appeals }
     else => Request { caller: "desk", action: :list_pending }
   }
 
@@ -104,6 +106,8 @@ fn send(request: Request) -> Reply {
         .put("installed", date_text(installed)),
     )
     :show(serial) => ("GET", "/roofs/{serial}", fields)
+    :correct(serial, installed) =>
+      ("PUT", "/roofs/{serial}/installed", fields.put("installed", date_text(installed)))
     :transfer(serial, to) => ("POST", "/roofs/{serial}/transfers", fields.put("to", to))
     :file(serial, date, cost, reference) => {
       var repair = fields.put("date", date_text(date)).put("cost", cost)
@@ -197,6 +201,21 @@ test "the drawn requests reach every kind of reply but a cap's and a large body'
   for status in ["pending", "approved", "denied", "open", "dismissed", "granted"] {
     expect replies.contains(status)
   }
+}
+
+test "the drawn corrections change pending claims' rates, and meet decided claims" {
+  var outcomes = Set<Text>()
+  for seed in 0..10 {
+    var model = Model {}, rng = random.new(u64(seed))
+    for _ in 0..120 {
+      (request, claims) = (draw(edit rng, model), copy model.claims)
+      answer = model.answer(request)
+      if request.action is not :correct(_, _) { continue }
+      outcomes.add(if model.claims != claims { "rated afresh" } else { "{answer.status}" })
+    }
+  }
+
+  expect outcomes.has_all(Set.of<Text>(["rated afresh", "200", "400", "403", "409"]))
 }
 
 // ## Simultaneous callers

@@ -7,6 +7,7 @@ pub type Action =
   | certify(Text, Bool)
   | register(Text, Text, Int, Int)  // serial, owner, price, installed
   | show(Text)
+  | correct(Text, Int)  // serial, installed
   | transfer(Text, Text)
   | file(Text, Int, Int, Text?)  // serial, date, cost, reference
   | show_claim(Text, Int)
@@ -92,6 +93,7 @@ fn Model.carry_out(edit self, request: Request) -> Answer {
       refuse_if(not may_see, 403, "forbidden")
       ok(@roof_json(serial))
     }
+    :correct(serial, installed) => @correct(request, serial, installed)
     :transfer(serial, to) => {
       roof = @roof(serial)
       admit(request, caller == roof.owner, @names.has(to) and to != roof.owner)
@@ -124,6 +126,23 @@ fn Model.carry_out(edit self, request: Request) -> Answer {
   }
 }
 
+fn Model.correct(edit self, request: Request, serial: Str, installed: Int) -> Answer {
+  roof = @roof(serial)
+  on_roof = @claims.filter(one => one.serial == serial)
+  admit(request, request.caller == "desk", on_roof.all(one => one.date >= installed))
+  decided = on_roof.filter(one => one.status != "pending")
+  refuse_if(decided.any(one => one.percent != percent_on(one.date, installed)), 409, "decided")
+  @roofs[serial] = PlainRoof { ..roof, installed }
+  for edit one in @claims {
+    if one.serial == serial and one.status == "pending" {
+      one.percent = percent_on(one.date, installed)
+      one.covered = one.cost * one.percent / 100
+    }
+  }
+
+  ok(@roof_json(serial))
+}
+
 fn Model.file(
   edit self,
   request: Request,
@@ -140,11 +159,7 @@ fn Model.file(
     claimant == roof.owner,
     date >= roof.installed and is_money(cost) and is_reference_ok,
   )
-  var percent = 100
-  for years in 1..=20 {
-    if anniversary(roof.installed, years) <= date { percent -= 5 }
-  }
-
+  percent = percent_on(date, roof.installed)
   theirs = @claims.filter(one => one.serial == serial and one.claimant == claimant)
   refuse_if(
     reference is not none and theirs.any(one => one.reference == reference),
@@ -248,6 +263,15 @@ fn has_serial_form(text: Str) -> Bool {
 
 fn is_remark(text: Str) -> Bool {
   1 <= text.size <= 300 and not text.bytes.any(c => c is 0..=31 | 127)
+}
+
+fn percent_on(date: Int, installed: Int) -> Int {
+  var percent = 100
+  for years in 1..=20 {
+    if anniversary(installed, years) <= date { percent -= 5 }
+  }
+
+  percent
 }
 
 fn anniversary(installed: Int, years: Int) -> Int {
