@@ -2,8 +2,8 @@
 import tasks
 import server/scenarios { Reply, kill, power_loss, start }
 import ./scenes {
-  add_roof, appeal, certify, client, decide, decide_appeal, file, outcome, roof_body, transfer,
-  with_server,
+  add_roof, appeal, certify, client, correct, decide, decide_appeal, file, outcome, roof_body,
+  transfer, with_server,
 }
 
 with scenarios
@@ -162,6 +162,48 @@ test "appeals and an approval that race for the last of the price share exactly 
   })
 }
 
+test "an approval that races with a correction pays the rate for the date that the roof ends with" {
+  with_server(() => {
+    add_roof("R-1")
+    _ = file("bob", "R-1", 100)
+    (corrected, _, _) = simulate(
+      only: [],
+      () => tasks.all(
+        () => correct("R-1", "2018-01-01"),
+        () => decide("R-1", 1, true),
+        () => file("bob", "R-1", 100),
+      ),
+    )
+
+    roof = shown("R-1")
+    (wanted, percent) = if roof.text_at("installed") == "2018-01-01" {
+      ("200", 90)
+    } else {
+      ("409 decided", 100)
+    }
+
+    expect outcome(corrected) == wanted and roof.int_at("paid") == percent
+    for i in 0..2 { expect roof.int_at("claims.{i}.percent") == percent }
+  })
+}
+
+test "of a claim and a correction to a later date than the claim's, exactly one counts" {
+  with_server(() => {
+    add_roof("R-1")
+    (corrected, filed) = simulate(
+      only: [],
+      () => tasks.all(() => correct("R-1", "2021-01-01"), () => file("bob", "R-1", 5)),
+    )
+
+    expect (outcome(corrected), outcome(filed))
+      == if shown("R-1").int_at("claims.size") == 0 {
+        ("200", "400 malformed")
+      } else {
+        ("400 malformed", "201")
+      }
+  })
+}
+
 // ## Failures
 
 test "every kind of change survives a kill or a power failure" {
@@ -301,5 +343,25 @@ test "the order of appealing goes on from where it was before a restart" {
     start([])
     second = appeal("bob", "R-1", 1)
     expect client("desk").get("/appeals").json_at("claims") == "[{first.body},{second.body}]"
+  })
+}
+
+// Whichever of the two comes second has nothing to change, and yet its reply is a promise too.
+test "whatever fails, a correction is kept whole or not at all, and kept if it was acknowledged" {
+  set_time_limit(120s)
+  with_server(() => {
+    add_roof("R-1")
+    _ = file("bob", "R-1", 100)
+    before = shown("R-1").body
+    after = before
+      .replace("2020-02-29", "2018-01-01")
+      .replace(`"percent":100,"covered":100`, `"percent":90,"covered":90`)
+    replies = simulate(() => tasks.map_index(2, _ => correct("R-1", "2018-01-01")))
+
+    if each(true, false) { kill() } else { power_loss() }
+    start([])
+    kept = shown("R-1").body
+    expect kept == after or (kept == before and not replies.any(reply => reply.end is :status(200)))
+    expect correct("R-1", "2018-01-01").body == after
   })
 }
