@@ -41,6 +41,11 @@ try:
     assert send_largest("desk", "GET", "/pending", dearest) == {"claims": filed[:100]}
     assert send_largest("ann", "GET", f"/roofs/{SERIAL}", dearest)["claims"] == filed
 
+    installed = f"/roofs/{SERIAL}/installed"
+    rerated = [claim | {"percent": 95, "covered": 950_000_000} for claim in filed]
+    assert send_largest("desk", "PUT", installed, {"installed": "2019-02-28"})["claims"] == rerated
+    assert send_largest("desk", "PUT", installed, {"installed": "2020-02-29"})["claims"] == filed
+
     approved = send_largest("desk", "POST", f"{claims}/200/decision", {"approve": True})
     assert approved["payout"] == 1_000_000_000
 
@@ -57,6 +62,7 @@ try:
     ruled = [send_largest("desk", "POST", f"{claims}/{number}/appeal/decision", in_full) for number in range(1, 200)]
     assert send_largest("bob", "GET", f"{claims}/100", dearest) == ruled[99]
     assert send_largest("ann", "GET", f"/roofs/{SERIAL}", dearest)["claims"] == ruled + [approved]
+    assert send_largest("desk", "PUT", installed, {"installed": "2019-03-01"})["claims"] == ruled + [approved]
 
     assert Client().call("cat", "POST", claims, b" " * 1_000_000) == TOO_LARGE
     assert Client().call("eve", "POST", claims, b" " * 1_000_000) == (401, {"error": "unauthorized"})

@@ -46,6 +46,12 @@ try:
     in_part = {"approve": True, "allowed": 500, "reason": "Gutters"}
     assert client.must("desk", "POST", "/roofs/R-1/claims/3/decision", in_part)["payout"] == 400
 
+    # Its claims are all dated 2025-02-28, so the second date would take the decided ones to 75%.
+    was = shown("R-2")
+    moved = {"installed": "2021-02-28"}
+    assert client.must("desk", "PUT", "/roofs/R-2/installed", moved) == was | moved
+    assert client.call("desk", "PUT", "/roofs/R-2/installed", {"installed": "2020-02-28"}) == (409, {"error": "decided"})
+
     roofs = [shown("R-1"), shown("R-2")]
     server.kill()
     server.wait()
