@@ -300,15 +300,26 @@ pub spec fn Roof.takes_correction(self, installed: Date) -> Bool {
   }
 }
 
+spec fn Claim.is_rated_afresh(self, was: Claim, installed: Date) -> Bool {
+  installed <= @date
+    and @percent == max(0, 100 - 5 * coverage.age(installed, @date))
+    and @covered == @cost * @percent / 100
+    and self == Claim { ..was, percent: @percent, covered: @covered }
+}
+
 // R10. A decided claim can neither take a new rate nor keep a wrong one, so the date may only move
 // as far as leaves its rate right.
 pub fn Roof.correct(edit self, installed: Date) {
   claim succeeds == (old self).takes_correction(installed)
   claim if succeeds { @terms.installed == installed }
   claim if fails or installed == old @terms.installed { self == old self }
+  claim @claims.size == old @claims.size
+  claim if @terms.installed != old @terms.installed {
+    every i in 0..@claims.size { @claims[i].is_rated_afresh((old @claims)[i], installed) }
+  }
 
   // Nobody gains or loses a cent that was paid, and no decided claim changes.
-  claim @paid == old @paid and @claims.size == old @claims.size
+  claim @paid == old @paid
   claim every i in 0..@claims.size {
     (old @claims)[i].status == :pending or @claims[i] == (old @claims)[i]
   }
