@@ -4,8 +4,9 @@
     PROGRAM=tmp/main PORT=8080 slow/fill_to_the_caps.py [ROOFS]
 
 ROOFS of the 100,000 roofs get all 200 of their claims, each with the longest reference. The default
-is 1,000, and the most is 99,999, which takes hours. Then the claims on 100 of them are denied and
-appealed, and the appeals decided, all with the longest texts.
+is 1,000, and the most is 99,999, which takes hours. Each of them has its date corrected, and then
+put back. Then the claims on 100 of them are denied and appealed, and the appeals decided, all with
+the longest texts.
 """
 import os
 import sys
@@ -51,6 +52,14 @@ def file_claims(indexes):
         file_100(holder_of(index), path)
         client.must(holder_of(index), "POST", f"{path}/transfers", {"to": buyer})
         file_100(buyer, path)
+
+
+def correct_and_put_back(indexes):
+    client = Client()
+    for index in indexes:
+        for installed, percent in [("2019-03-01", 95), ("2020-02-29", 100)]:
+            shown = client.must("desk", "PUT", f"/roofs/{serial_of(index)}/installed", {"installed": installed})
+            assert [claim["percent"] for claim in shown["claims"]] == [percent] * 200
 
 
 def deny_and_appeal(indexes):
@@ -126,6 +135,8 @@ def main(full_roofs, folder):
         with timed("the pending list"):
             pending = Client().must("desk", "GET", "/pending")
         assert len(pending["claims"]) == 100
+        with timed(f"{full_roofs * 2:,} corrections"):
+            in_parallel(correct_and_put_back, range(full_roofs))
         print_memory(server)
 
         server.kill()
