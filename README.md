@@ -66,9 +66,25 @@ The claim keeps its first decision, so add the two payouts to get all that it pa
 
 Allowing 350000 again would have dismissed the appeal. Either way, there's no second one.
 
+### Correcting a date
+Ann types 2012 for 2021, so Bob's repair is covered at 35%:
+
+    call a-token POST /roofs '{"serial":"R-3","owner":"bob","price":900000,"installed":"2012-05-10"}'
+    call b-token POST /roofs/R-3/claims '{"date":"2026-05-09","cost":10001}'
+
+The desk puts the date right, which is safe to resend. The reply is the roof, whose pending claim now
+has `"percent":80,"covered":8000`:
+
+    call d-token PUT /roofs/R-3/installed '{"installed":"2021-05-10"}'
+
+**Correct the date before deciding a claim.** A decided claim keeps its rate, so a date that would
+give it another is refused as 409 `decided`, even if the claim was denied. NOTES.md has that as an
+open question. A date that's after one of the roof's claims is `malformed`.
+
 ### Upgrading
-Data from before appeals opens as it is. Its approvals allowed their whole cost, and its denials can
-be appealed. Take a backup first, since the older build refuses data that has a reason or an appeal.
+Data from before corrections opens as it is, and so does data from before appeals. The latter's
+approvals allowed their whole cost, and its denials can be appealed. Take a backup first, since a
+build from before appeals refuses data that has a reason or an appeal.
 
 ### Memory
 The data is held in memory too, and should fit in half of what the server has. The caps allow 100,000
@@ -101,15 +117,18 @@ up from that.
 as well, and no change may skip their proofs.
 - Only the desk changes who is certified, and only a certified installer registers a roof.
 - A new roof has no claims or transfers, and has paid nothing. No roof or claim is removed, and a
-  roof's installer, price and date never change.
+  roof's installer and price never change.
+- Only the desk changes a roof's date. That leaves its `paid`, owner, transfers and claims as they
+  were, except for pending claims' percent and covered amount. Afterward no claim is dated before the
+  installation, and each, decided or not, has R4's percent and covered amount by the new date.
 - Only its owner transfers a roof or claims on it, and neither after the second transfer. A transfer
   is to someone else, and always counts.
 - A new claim is pending, has no appeal, is dated no earlier than the installation, has R4's percent
   and covered amount for its date, and is queued behind all earlier claims. An expired or exhausted
   roof gets none.
 - A new claim never has the reference of another by the same claimant on the same roof.
-- Apart from its appeal, a claim only changes when the desk decides it, once. An approval pays exactly
-  R6's payout, and has a reason if it allows just part of the cost.
+- Apart from its appeal or a correction, a claim only changes when the desk decides it, once. An
+  approval pays exactly R6's payout, and has a reason if it allows just part of the cost.
 - Only its claimant appeals a claim, once, and only after a decision that didn't allow it all. The
   appeal starts open, and is queued behind all earlier ones.
 - An appeal only changes when the desk decides it, once. That allows from the claim's `allowed` to its
@@ -117,11 +136,12 @@ as well, and no change may skip their proofs.
 - No change goes past any of the five caps.
 
 **A valid change isn't refused** (src/state.stet, src/roof.stet). Once a handler has accepted the
-caller and read the body, certifying, registering, transferring, filing, deciding, appealing and
-deciding an appeal succeed exactly when R2, R5 to R9 and the caps allow. They store the roof, owner,
-date, cost, reference, decision, allowed amount, reason or grounds that the handler passed. They change
-no other installer or roof, and a decision or an appeal changes no other claim. Void roofs never count
-toward an owner's 10,000, nor a seller's claims toward the buyer's 100.
+caller and read the body, certifying, registering, correcting, transferring, filing, deciding,
+appealing and deciding an appeal succeed exactly when R2, R5 to R10 and the caps allow. They store the
+roof, owner, date, cost, reference, decision, allowed amount, reason or grounds that the handler
+passed. They change no other installer or roof, and a decision or an appeal changes no other claim.
+Correcting a roof to the date that it has leaves it as it was. Void roofs never count toward an
+owner's 10,000, nor a seller's claims toward the buyer's 100.
 The handlers' own refusals are only tested, and a full disk or memory can still refuse a valid change.
 
 **What's shown** (src/routes.stet, src/replies.stet, src/state.stet)
@@ -148,7 +168,9 @@ saved.
   exactly once (src/promises.tests).
 - That exactly one counts of several appeals of a claim at the same moment, or of several decisions on
   an appeal, and that a retry after a failure pays once (src/promises.tests).
-- That data from before appeals opens, and can be appealed (test/open_old_data.py).
+- That an acknowledged correction survives a kill or a power failure, and that one which races with a
+  claim or a decision leaves every claim at the right rate (src/promises.tests).
+- That data from before appeals opens, and can be appealed and corrected (test/open_old_data.py).
 - That exactly one caller wins a race for the last place under a cap, and the rest get `limit`.
   test/race_for_the_caps.py tries four caps on the built program. The cap of 100,000 roofs is raced
   in slow/fill_to_the_caps.py, which has to be run by hand.
