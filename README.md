@@ -135,30 +135,36 @@ as well, and no change may skip their proofs.
   cost, and pays exactly R9's payout.
 - No change goes past any of the five caps.
 
-**A valid change isn't refused** (src/state.stet, src/roof.stet). Once a handler has accepted the
-caller and read the body, certifying, registering, correcting, transferring, filing, deciding,
-appealing and deciding an appeal succeed exactly when R2, R5 to R10 and the caps allow. They store the
-roof, owner, date, cost, reference, decision, allowed amount, reason or grounds that the handler
-passed. They change no other installer or roof, and a decision or an appeal changes no other claim.
-Correcting a roof to the date that it has leaves it as it was. Void roofs never count toward an
-owner's 10,000, nor a seller's claims toward the buyer's 100.
-The handlers' own refusals are only tested, and a full disk or memory can still refuse a valid change.
+**What's accepted** (src/state.stet, src/roof.stet). These hold once a route has accepted the caller
+and read the body.
+- Certifying, registering, correcting, transferring, filing, deciding, appealing and deciding an appeal
+  are refused only when R2, R5 to R10 or a cap says so. R10 does refuse a correction that would change
+  a decided claim's rate.
+- Each stores the values that it was given, and changes no other installer or roof. A decision or an
+  appeal changes no other claim.
+- Correcting a roof to the date that it has leaves it as it was.
+- Void roofs never count toward an owner's 10,000, nor a seller's claims toward the buyer's 100.
 
 **What's shown** (src/routes.stet, src/replies.stet, src/state.stet)
 - `GET /roofs/{serial}` succeeds for nobody but the desk, the installer and the owner, and
   `GET /pending` and `GET /appeals` for nobody but the desk.
-- Those three are shown the roof's exact fields and claims, and anyone else gets the same `forbidden`,
-  whatever it holds. That the route looks up the roof that was asked for is only tested.
-- One claim is shown, with its exact fields and appeal, to just those three and its claimant. So a
-  seller gets the same `forbidden` for any of the buyer's claims. That the route passes on the right
-  caller, roof and number is only tested.
+- The reply that's prepared for a roof has its exact fields and claims. Anyone who may not see the roof
+  gets the same `forbidden`, whatever it holds.
+- The reply that's prepared for one claim has its exact fields and appeal. It's only for its claimant
+  and those who may see the roof, so a seller gets the same `forbidden` for any of the buyer's claims.
 - The pending list has at most 100 claims. Each is a stored claim that's pending, and they're in the
   order of filing. An empty list would meet that too: that it has the earliest ones, once each, is
   only tested. The same goes for the list of open appeals, in the order of appealing.
 
-The proofs take the server library's word for who is calling and for what the store does, including
-its counts by an index. The rules judge each change, and don't go back over rows that are already
-saved.
+**Where the proofs stop**
+- What's accepted and what's shown are proved of the functions that the routes call, except for who
+  may use the three GETs above. That a route passes on the right caller, roof and values, adds no
+  wrong refusal and sends the answer unchanged is only tested.
+- That a valid call never ends in an internal error (500) is only tested. A full disk or memory can
+  also refuse a valid change.
+- The proofs take the server library's word for who is calling and for what the store does, including
+  its counts of each person's roofs.
+- The rules on what's saved judge each change, and don't go back over what was saved before.
 
 ## What's only tested
 - **P3** and **P4:** simultaneous callers, kills, power failures and a failing disk, in simulation
