@@ -58,3 +58,56 @@ Each of these follows the spec or NOTES.md, and I saw each on the built server.
   - A journal cut in half after a kill started with 9 of its 50 roofs, and only a line in the log.
   - When DATA was swapped for a copy under a running server, a registration sent at once got 201, and
     was gone after a restart. From half a second on, writes got 503 and the log said why.
+
+## 2027-01-06, a second review, of 42f967b
+No new bug. The code hasn't changed, so the bug and the four questions above are still open. I looked
+where that review didn't: upgrades, a failing disk, memory, and how requests arrive.
+
+### For the owner to decide
+Each of these follows the spec or README.md, and I saw each on the built server.
+
+5. **A misspelled `allowed` pays the whole bill, for good.** On a claim of 600000 at 70%, the desk sends
+   `{"approve":true,"alowed":350000,"reason":"Gutters are not covered"}`. Unknown fields are ignored,
+   so it pays 420000 where 245000 was meant, and sending it again, spelled right, is `decided`. Should
+   a decision refuse unknown fields?
+6. **A wrong price or owner can't be put right.** Ann types the price in dollars, 9000 for 900000.
+   Bob's claim, covered for 420000, pays 9000. Its appeal is `in_full`, his next claim `exhausted`, and
+   registering again `duplicate`. If she names the wrong owner, passing the roof to Bob uses up its one
+   transfer, so his buyer's claim is `void`. Should the desk correct these, as it does a date?
+7. **An installer can still fill someone's 10,000.** Dan registers 10,000 roofs to one person, each
+   dated 1900 and so long expired. Registering or transferring a real roof to that person is then
+   `limit`, even after Dan is decertified. Giving one away frees a place, but that takes its serial,
+   and no route lists a person's roofs, even for the desk. Should one?
+8. **One owner can hide everyone else's claims from GET /pending.** Bob files 100 claims of a cent on
+   one roof, and Cat's later claim isn't listed. The list has no second page, so the desk can't set his
+   aside and find hers. Should it have one?
+9. **A claim that got 503 can appear later.** With the disk failing both to sync and to truncate, a
+   claim got 503, and GET /roofs/A then showed no claims. After a restart, the claim was there.
+   README.md warns that a 5xx may have filed it, and resending its reference was rightly `duplicate`.
+   But SPEC.md says that errors change nothing, and looking at the roof doesn't tell a caller that it's
+   safe to resend without a reference. Should SPEC.md make an exception for a 5xx?
+
+### What I tried
+- **Upgrades.** I built the program as it was after three earlier tickets (6a321b7, 3212084, cc27a0f).
+  Data from the first, which had no references, kept its claims and pending list, whether it was opened
+  directly, through each build, or back and forth, and after 40 kills during startup. Its 10,000 void
+  roofs stopped counting for their owner, a buyer got claim 101, and its denials could be appealed. An
+  older build refuses data that it would lose.
+- **A full, failing or slow disk,** by a limit on file size and by errors put into the server's system
+  calls, with eight callers at once. No acknowledged change was lost, no 507 was saved, no unsaved claim
+  was listed, and writes worked again without a restart.
+- **25 kills,** 19 of them while the journal was being rewritten. All 11,892 acknowledged decisions on
+  appeals were kept, and the money added up.
+- **README.md's advice on memory,** scaled down, with the claims spread across the roofs as they came.
+  It held, through restarts too, for 2 million claims in 1 GB, 400,000 with reasons in 450 MB, and
+  200,000 with decided appeals in 532 MB. I didn't try all 20 million either.
+- **Full memory,** at 128 MB. Claims and registrations got 507, GET /pending got 503, and a decision, a
+  correction and a restart still worked.
+- **How requests arrive:** chunked, cut short, pipelined, compressed, hidden in another's body, with a
+  token in a trailer, and with proxies' and browsers' headers. None filed a claim that it shouldn't
+  have, and no token reached the log.
+- **Crowds.** 900 stalled connections held nobody up. The fullest lists took under a second for 64
+  callers at once. With 300, up to a tenth got 503, which I put down to the library.
+- **Each file in DATA removed or emptied,** after a kill and after a clean stop. The server either
+  refused to start, or still had its latest roof. Once it logged that it was "starting with no data"
+  though it had its roofs, after a kill and the removal of state.0.
