@@ -401,6 +401,18 @@ test "an allowed amount needs a reason and an approval, and is 1 to the cost, de
   })
 }
 
+test "a decision with a misspelled allowance is malformed, and can be sent again" {
+  with_server(() => {
+    _ = certify("ann", true)
+    _ = client("ann").post("/roofs", roof_body("R-1", price: 900_000))
+    _ = file("bob", "R-1", 600_000, "2026-03-01")  // at 70%
+    misspelled = `{"approve":true,"alowed":350000,"reason":"Gutters"}`
+    expect outcome(client("desk").post("/roofs/R-1/claims/1/decision", misspelled))
+      == "400 malformed"
+    expect decide("R-1", 1, true, 350_000, "Gutters").int_at("payout") == 245_000
+  })
+}
+
 test "a claim can't be decided again" {
   with_server(() => {
     add_roof("R-1")
