@@ -4,7 +4,7 @@ import json
 import random { Rng }
 import tasks
 import server/scenarios { Reply, power_loss, start }
-import ./model { Action, Answer, Decision, Flaw, Model, PlainClaim, Request, date_text }
+import ./model { Action, Answer, Decision, Flaw, Model, PlainClaim, Request, Stray, date_text }
 import ./scenes { client, restart_with_people, with_server }
 
 with scenarios
@@ -19,6 +19,8 @@ const corrections: List<Int> = installations + [2001_03_01, 2019_03_01, 2021_02_
 const repairs: List<Int> = [2020_02_29, 2021_02_28, 2021_03_01, 2024_02_29, 2039_12_31, 2040_02_29]
 const references: List<Text?> = [none, none, none, "INV-7", "INV-7", "INV-7", "inv-7", "INV 7"]
 const remarks: List<Text> = ["Gutters", "Flashing", "See \"é\"", " ", "Hail", "Two\nlines"]
+const stray_names: List<Text> = ["alowed", "Allowed", "allowed ", "allow", "reasons", "payout", ""]
+const stray_values: List<Text> = ["19", "null", "false", `""`, "[]", `{"allowed":19}`]
 
 fn pick<T: Copy + Owned>(edit rng: Rng, choices: [T]) -> T { choices[rng.below(choices.size)] }
 
@@ -72,6 +74,10 @@ fn draw(edit rng: Rng, model: Model) -> Request {
     request = next_step(edit rng, pick(edit rng, unfinished), remark)
   }
 
+  if rng.below(6) == 0 {
+    request.stray = Stray { name: pick(edit rng, stray_names), value: pick(edit rng, stray_values) }
+  }
+
   if rng.below(8) == 0 { request.caller = pick(edit rng, people) }
   if rng.below(12) == 0 { request.flaw = pick(edit rng, Flaw.all) }
   request
@@ -93,7 +99,12 @@ fn next_step(edit rng: Rng, filed: PlainClaim, remark: Str) -> Request {
 }
 
 fn send(request: Request) -> Reply {
-  fields = json.object()
+  var fields = json.object()
+  if request.stray is some(stray) {
+    value = json.try_decode<json.RawJson>(stray.value) else panic("a stray value is JSON")
+    fields = fields.put(stray.name, value)
+  }
+
   (method, path, body) = match request.action {
     :certify(name, certified) => ("PUT", "/installers/{name}", fields.put("certified", certified))
     :register(serial, owner, price, installed) => (
@@ -184,6 +195,28 @@ test "the server agrees with the model as people leave TOKENS and come back" (se
 
       for _ in 0..15 { expect_same_answer(edit model, draw(edit rng, model)) }
     }
+  })
+}
+
+test "the server agrees with the model on each kind of decision, with each stray field" {
+  with_server(() => {
+    var model = set_up()
+    for decision in [
+      Decision { approve: true },
+      Decision { approve: false },
+      Decision { approve: true, reason: "Gutters" },
+      Decision { approve: true, allowed: 19 },
+      Decision { approve: true, allowed: 19, reason: "Gutters" },
+    ] {
+      for name in stray_names {
+        for value in stray_values {
+          (action, stray) = (Action.decide("R-1", 1, decision), Stray { name, value })
+          expect_same_answer(edit model, Request { caller: "desk", action, stray })
+        }
+      }
+    }
+
+    for request in inspection() { expect_same_answer(edit model, request) }
   })
 }
 

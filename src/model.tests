@@ -21,8 +21,11 @@ pub data Decision { approve: Bool, allowed: Int? = none, reason: Text? = none }
 
 pub type Flaw = lacks_fields | not_an_object
 
-// If it has a flaw, that takes the place of the action's body.
-pub data Request { caller: Text, action: Action, flaw: Flaw? = none }
+// A field that no route lists. Its value is JSON.
+pub data Stray { name: Text, value: Text }
+
+// If it has a flaw, that takes the place of the action's body, and of any stray field in that.
+pub data Request { caller: Text, action: Action, stray: Stray? = none, flaw: Flaw? = none }
 
 pub data Answer { status: Int, body: Text }
 
@@ -188,6 +191,7 @@ fn Model.decide(
   edit filed = @numbered(serial, number)
   admit(request, request.caller == "desk", true)
   refuse_if(allowed is not none and reason is none, 400, "missing")
+  refuse_if(request.stray is not none, 400, "malformed")
   refuse_if(allowed is some(part) and not (approve and 1 <= part <= filed.cost), 400, "malformed")
   refuse_if(reason is some(text) and not is_remark(text), 400, "malformed")
   refuse_if(filed.status != "pending", 409, "decided")
