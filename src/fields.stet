@@ -22,6 +22,11 @@ pub fn Fields.new(body: [u8], names: [Str]) -> Fields {
   Fields { doc }
 }
 
+// For a body in which a misspelled optional field would do harm if it were ignored.
+pub fn Fields.allow_only(self, names: [Str]) {
+  @doc.root().deny_unknown_names(names) catch _ { fail Refusal.malformed }
+}
+
 // A field that's null counts as sent.
 pub fn Fields.has(self, name: Str) -> Bool { @doc.root().get(name) is not none }
 

@@ -23,6 +23,12 @@ test "unknown fields are ignored, as long as they're JSON" {
   expect flag("\{\"flag\":true,\"deep\":{open}oops{close}}") fails :malformed
 }
 
+test "where only some fields are allowed, those may still be repeated or escaped" {
+  Fields(`{"flag":true,"fl\u0061g":false}`, []).allow_only(["flag", "other"])
+  body = each(`{"flag":true,"flag\u0000":true}`, `{"\ud800":1e999}`)
+  expect Fields(body, []).allow_only(["flag", "other"]) fails :malformed
+}
+
 test "a repeated field has its last value" { expect not flag(`{"flag":true,"flag":false}`) }
 
 fn holding(value: Str) -> Fields { Fields("\{\"it\":{value}}", ["it"]) }

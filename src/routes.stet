@@ -130,6 +130,7 @@ fn decide_claim(
     if not is_desk(user) { fail Refusal.forbidden }
     sent = Fields(body.bytes, ["approve"])
     if sent.has("allowed") and not sent.has("reason") { fail Refusal.missing }
+    sent.allow_only(["approve", "allowed", "reason"])
     allowed = if sent.has("allowed") { some(sent.cents("allowed")) } else { none }
     reason = if sent.has("reason") { some(sent.remark("reason")) } else { none }
     decided = state.decide(serial, wanted, sent.bool("approve"), allowed, reason)

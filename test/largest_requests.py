@@ -19,8 +19,13 @@ def padded(fields):
     return (start + "[" * depth + "]" * depth + "}").ljust(MAX_BODY).encode()
 
 
-def send_largest(caller, method, path, fields):
-    body = padded(fields)
+def spaced(fields):
+    """Fills the body to its limit with spaces, since a claim's decision takes no unknown field."""
+    return json.dumps(fields).ljust(MAX_BODY).encode()
+
+
+def send_largest(caller, method, path, fields, fill=padded):
+    body = fill(fields)
     assert Client().call(caller, method, path, body + b" ") == TOO_LARGE
     assert Client().call(caller, method, path, iter([body, b" "])) == TOO_LARGE  # in chunks
     return Client().must(caller, method, path, body)
@@ -46,7 +51,9 @@ try:
     assert send_largest("desk", "PUT", installed, {"installed": "2019-02-28"})["claims"] == rerated
     assert send_largest("desk", "PUT", installed, {"installed": "2020-02-29"})["claims"] == filed
 
-    approved = send_largest("desk", "POST", f"{claims}/200/decision", {"approve": True})
+    decision = f"{claims}/200/decision"
+    assert Client().call("desk", "POST", decision, padded({"approve": True})) == (400, {"error": "malformed"})
+    approved = send_largest("desk", "POST", decision, {"approve": True}, spaced)
     assert approved["payout"] == 1_000_000_000
 
     # JSON writes each quote as two bytes, so this makes the longest replies.
@@ -54,7 +61,7 @@ try:
     appealed = []
     for number, claim in enumerate(filed[:199], 1):
         path = f"{claims}/{number}"
-        send_largest("desk", "POST", f"{path}/decision", {"approve": True, "allowed": 999_999_999, "reason": text})
+        send_largest("desk", "POST", f"{path}/decision", {"approve": True, "allowed": 999_999_999, "reason": text}, spaced)
         appealed.append(send_largest(claim["claimant"], "POST", f"{path}/appeal", {"grounds": text}))
     assert send_largest("desk", "GET", "/appeals", dearest) == {"claims": appealed[:100]}
 
