@@ -32,6 +32,42 @@ test "a pending claim is rated afresh at each correction, earlier or later, and 
   })
 }
 
+test "a claim that a mistyped date takes to 0% can't be approved until the date is put right" {
+  with_server(() => {
+    add_roof("R-1")
+    _ = file("bob", "R-1", 600, "2026-05-09")
+    mistyped = correct("R-1", "2001-05-10")
+    expect outcome(decide("R-1", 1, true)) == "409 expired"
+    expect outcome(decide("R-1", 1, true, 300, "Gutters")) == "409 expired"
+    expect shown("R-1").body == mistyped.body
+
+    expect outcome(correct("R-1", "2021-05-10")) == "200"
+    expect decide("R-1", 1, true).int_at("payout") == 480
+  })
+}
+
+test "at 0%, a claim can be denied and its appeal dismissed, and expired is the last refusal" {
+  with_server(() => {
+    add_roof("R-1")
+    _ = file("bob", "R-1", 600, "2026-05-09")
+    _ = correct("R-1", "2001-05-10")
+    expect outcome(decide("R-1", 1, true, 300)) == "400 missing"
+    expect outcome(decide("R-1", 1, true, 601, "Gutters")) == "400 malformed"
+    expect decide("R-1", 1, false).text_at("status") == "denied"
+    expect outcome(decide("R-1", 1, true)) == "409 decided"
+
+    expect outcome(decide_appeal("R-1", 1, 600)) == "409 no_appeal"
+    _ = appeal("bob", "R-1", 1)
+    expect outcome(decide_appeal("R-1", 1, 601)) == "400 malformed"
+    for allowed in [1, 600] {
+      expect outcome(decide_appeal("R-1", 1, allowed)) == "409 expired"
+    }
+
+    expect decide_appeal("R-1", 1, 0).text_at("appeal.status") == "dismissed"
+    expect outcome(decide_appeal("R-1", 1, 600)) == "409 decided"
+  })
+}
+
 test "a seller's claim is rated afresh too, and keeps its reference and its place in the list" {
   with_server(() => {
     for serial in ["R-1", "R-2"] { add_roof(serial) }
