@@ -554,3 +554,18 @@ test "a correction doesn't transfer a roof or claim on it, even if it's the desk
     if is_transfer { _ = state.transfer("R-1", "cat") } else { _ = state.file("R-1", new_year, 1) }
   })
 }
+
+test "nothing more of a claim is allowed while it's at 0%" {
+  (year, has_cover) = each((2005, true), (2004, false))  // at 5% and 0%
+  var before = with_claim_at_80()
+  pending = copy before.correct("R-1", Date { ..new_year, year }).claims[0]
+  one_cent = Claim { ..approved(pending, 0), disallowed: 1_000, reason: "Gutters" }
+  expect allows_claims(before, "desk", [one_cent]) == has_cover
+  expect allows_claims(before, "desk", [approved(pending, pending.covered)]) == has_cover
+  expect allows_claims(before, "desk", [Claim { ..pending, status: :denied }])
+
+  _ = before.decide("R-1", 1, approve: false)
+  _ = before.appeal("R-1", 1, "Flashing")
+  expect allows_claims(before, "desk", ruled(before, 1, 0)) == has_cover
+  expect allows_claims(before, "desk", ruled(before, 0, 0))
+}

@@ -200,6 +200,15 @@ pub State is saved_state.Stored {
     )
     proved require kept_appeal_pays_due
 
+    // This isn't a claim on Roof, since older data may have approvals and grants at 0%.
+    needs_cover = all_old_claims(before, after, (_, was, now) => {
+      now.percent > 0 or last_allowed(now) == last_allowed(was)
+    })
+
+    kept_needs_cover =
+      tx.keeps_rule("nothing more of a claim is allowed while it's at 0%", needs_cover)
+    proved require kept_needs_cover
+
     appeal_queued_last = before.appeals_filed <= appeals_filed
       and all_old_claims(before, after, (_, was, now) => {
         if was.appeal is none and now.appeal is some(appeal) {
@@ -316,6 +325,8 @@ fn is_decision(was: Claim, now: Claim) -> Bool {
 fn is_ruling(was: Appeal, now: Appeal) -> Bool {
   was.ruling is none and now == Appeal { ..was, ruling: now.ruling }
 }
+
+fn last_allowed(filed: Claim) -> Int { filed.appeal?.ruling?.allowed else filed.allowed() }
 
 fn is_correction(was: Roof, now: Roof) -> Bool { now.terms.installed != was.terms.installed }
 
