@@ -32,6 +32,8 @@
     desk, even in a race. No appeal takes money back.
 12. Only the desk corrects a roof's date. A correction moves no money, leaves the roof's price, `paid`,
     installer, owner and transfers as they were, and touches no other roof.
+13. No claim is newly approved, and no appeal newly granted, at 0%. Any that older data has stay as
+    they are.
 
 ## Other rules that a user would notice
 - If a body repeats a field, the last value counts. A body that begins with a byte-order mark, or

@@ -27,8 +27,7 @@ test "a pending claim is rated afresh at each correction, earlier or later, and 
       expect shown("R-1").body == roof.body
     }
 
-    approved = decide("R-1", 1, true)
-    expect approved.text_at("status") == "approved" and approved.int_at("payout") == 0
+    expect outcome(decide("R-1", 1, true)) == "409 expired"
   })
 }
 

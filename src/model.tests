@@ -195,6 +195,7 @@ fn Model.decide(
   refuse_if(allowed is some(part) and not (approve and 1 <= part <= filed.cost), 400, "malformed")
   refuse_if(reason is some(text) and not is_remark(text), 400, "malformed")
   refuse_if(filed.status != "pending", 409, "decided")
+  refuse_if(approve and filed.percent == 0, 409, "expired")
   filed.status = if approve { "approved" } else { "denied" }
   filed.reason = reason
   accepted = if approve { allowed else filed.cost } else { 0 }
@@ -228,6 +229,7 @@ fn Model.decide_appeal(
   admit(request, request.caller == "desk", at_first <= allowed <= filed.cost and is_remark(reason))
   var appeal = filed.appeal else fail Refused { status: 409, word: "no_appeal" }
   refuse_if(appeal.status != "open", 409, "decided")
+  refuse_if(allowed != at_first and filed.percent == 0, 409, "expired")
   appeal.status = if allowed == at_first { "dismissed" } else { "granted" }
   appeal.allowed = allowed
   appeal.reason = reason

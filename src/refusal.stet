@@ -3,7 +3,8 @@ import error
 import json
 import server/http { Request, Response }
 
-// Each case's name is the word in the reply. When several apply, the earliest here wins.
+// Each case's name is the word in the reply. When several apply, the earliest here wins, except
+// that a decision is `expired` only if nothing else applies.
 pub table Refusal | status: u16 {
   unauthorized    | 401
   too_large       | 413

@@ -186,10 +186,11 @@ pub spec fn Roof.keeps_other_claims(self, was: Roof, number: Int) -> Bool {
     and every i in 0..@claims.size { i + 1 == number or @claims[i] == was.claims[i] }
 }
 
-// Only an approval may say how much it allows, and that's at most the cost.
+// Only an approval may say how much it allows, and that's at most the cost. None is given at 0%.
 pub spec fn Roof.takes_decision(self, number: Int, approve: Bool, allowed: Cents?) -> Bool {
   @has_pending(number)
     and (allowed is none or (approve and (allowed else 0) <= @claims[number - 1].cost))
+    and (not approve or @claims[number - 1].percent > 0)
 }
 
 // R6. A claim that's pending can be decided even after the roof is void.
@@ -218,6 +219,7 @@ pub fn Roof.decide(edit self, number: Int, approve: Bool, allowed: Cents?, reaso
     if accepted > cost { fail Refusal.malformed }
     due = coverage.share(accepted, percent)
     approval = coverage.approval(@terms.price, @paid, due, status) else fail Refusal.decided
+    if percent == 0 { fail Refusal.expired }
     @claims[number - 1].status = :approved
     @claims[number - 1].disallowed = cost - accepted
     @claims[number - 1].payout = approval.payout
@@ -263,6 +265,7 @@ pub spec fn Roof.takes_ruling(self, number: Int, allowed: Int) -> Bool {
     and @claims[number - 1].appeal is some(appeal)
     and appeal.ruling is none
     and @claims[number - 1].allowed() <= allowed <= @claims[number - 1].cost
+    and (allowed == @claims[number - 1].allowed() or @claims[number - 1].percent > 0)
 }
 
 // R9.
@@ -285,6 +288,7 @@ pub fn Roof.decide_appeal(edit self, number: Int, allowed: Int, reason: Remark) 
   if not filed.allowed() <= allowed <= filed.cost { fail Refusal.malformed }
   appeal = filed.appeal else fail Refusal.no_appeal
   if appeal.ruling is not none { fail Refusal.decided }
+  if allowed > filed.allowed() and filed.percent == 0 { fail Refusal.expired }
 
   payout = min(coverage.share(allowed, filed.percent) - filed.payout, @terms.price - @paid)
   ruling = Ruling { allowed, reason, payout }
