@@ -1,0 +1,2 @@
+
+1806547150 4833 18 2 2082
