@@ -127,6 +127,37 @@ test "sending the date that a roof already has succeeds, and changes nothing" {
   })
 }
 
+test "a denial doesn't lock in a wrong date" {
+  with_server(() => {
+    add_roof("R-1")
+    _ = correct("R-1", "2012-05-10")
+    _ = file("bob", "R-1", 600_000, "2026-05-09")
+    _ = decide("R-1", 1, false)
+    expect outcome(correct("R-1", "2021-05-10")) == "200"
+    expect file("bob", "R-1", 600_000, "2026-05-09").int_at("covered") == 480_000
+  })
+}
+
+test "a denied claim gets a new rate and nothing else, and a later grant pays at that rate" {
+  with_server(() => {
+    add_roof("R-1")
+    for number in 1..=4 {
+      _ = file("bob", "R-1", 100)
+      _ = decide("R-1", number, false, reason: "Wear and tear")
+    }
+
+    for number in [4, 3, 2] { _ = appeal("bob", "R-1", number) }
+    _ = decide_appeal("R-1", 3, 0)
+    (roof, appeals) = (shown("R-1"), client("desk").get("/appeals"))
+
+    (was, now) = (`"percent":100,"covered":100`, `"percent":90,"covered":90`)
+    expect correct("R-1", "2018-01-01").body == roof.body.replace(was, now)
+    expect client("desk").get("/appeals").body == appeals.body.replace(was, now)
+    expect decide_appeal("R-1", 2, 100).int_at("appeal.payout") == 90
+    expect outcome(correct("R-1", "2020-02-29")) == "409 decided"
+  })
+}
+
 test "a correction is refused just if it would change a decided claim's rate" {
   (approve, is_appealed) = (each(true, false), each(true, false))
   with_server(() => {
