@@ -296,10 +296,14 @@ pub fn Roof.decide_appeal(edit self, number: Int, allowed: Int, reason: Remark) 
   @paid += payout
 }
 
+spec fn Claim.is_approved_or_granted(self) -> Bool {
+  @status == :approved or (@appeal?.ruling is some(ruling) and ruling.allowed > @allowed())
+}
+
 pub spec fn Roof.takes_correction(self, installed: Date) -> Bool {
   installed == @terms.installed or every one in @claims {
     installed <= one.date
-      and (one.status == :pending
+      and (not one.is_approved_or_granted()
         or one.percent == max(0, 100 - 5 * coverage.age(installed, one.date)))
   }
 }
@@ -326,6 +330,11 @@ pub fn Roof.correct(edit self, installed: Date) {
   claim @paid == old @paid
   claim every i in 0..@claims.size {
     (old @claims)[i].status == :pending or @claims[i] == (old @claims)[i]
+  }
+
+  // No decision locks in a date unless it allowed some of a bill.
+  claim if fails Refusal.decided {
+    any one in old @claims { (one.appeal?.ruling?.allowed else one.allowed()) > 0 }
   }
 
   if installed == @terms.installed { return }
