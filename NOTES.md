@@ -1,20 +1,11 @@
 # Notes
 
-## Open questions about the spec
-- **Should a date be correctable once a claim has been decided at the wrong rate?** The ticket rates
-  pending claims afresh, and doesn't mention decided ones. Left as it is, a decided claim would break
-  rule 2 below, and its appeal would pay at a rate that's known to be wrong. Rated afresh, an approved
-  one would break rule 1, unless its payout changed, against rule 3. So a correction that would change
-  the rate of any decided claim, even a denied one, is refused as `decided`. That stops most large
-  corrections of a roof that has paid anything, including an exhausted one. To allow them, rule 2
-  needs an exception for decided claims, and the spec has to say which rate their appeals get.
-
 ## What must always hold
 1. A roof never pays out more than its installed price, and `paid` is the sum of its claims' and
    appeals' payouts. A claim and its appeal together pay exactly the claim's rate on the amount last
    allowed, as far as the price goes, and never more than `covered`.
-2. A claim is covered at exactly the rate for the roof's age on the claim's date, and never for more
-   than the repair cost. That holds after a correction of the date too.
+2. Every claim, decided or not, is covered at exactly the rate for the roof's age on the claim's date,
+   and never for more than the repair cost. That holds after a correction of the date too.
 3. A claim is decided once, by the desk, and the decision never changes, even on appeal.
 4. Only a certified installer registers a roof, and only its owner transfers it or claims on it. A
    roof starts with no claims or transfers.
@@ -30,8 +21,8 @@
     toward the buyer's 100.
 11. A claim is appealed at most once, by its claimant, and its appeal is decided at most once, by the
     desk, even in a race. No appeal takes money back.
-12. Only the desk corrects a roof's date. A correction moves no money, leaves the roof's price, `paid`,
-    installer, owner and transfers as they were, and touches no other roof.
+12. Only the desk corrects a roof's date. A correction moves no money, changes no decision, leaves the
+    roof's price, `paid`, installer, owner and transfers as they were, and touches no other roof.
 13. No claim is newly approved, and no appeal newly granted, at 0%. Any that older data has stay as
     they are.
 

@@ -77,9 +77,13 @@ has `"percent":80,"covered":8000`:
 
     call d-token PUT /roofs/R-3/installed '{"installed":"2021-05-10"}'
 
-**Correct the date before deciding a claim.** A decided claim keeps its rate, so a date that would
-give it another is refused as 409 `decided`, even if the claim was denied. NOTES.md has that as an
-open question. A date that's after one of the roof's claims is `malformed`.
+A denied claim gets the new rate too, unless its appeal was granted, and a later grant pays at that
+rate. A claim that falls to 0% can't be approved or have its appeal granted, which is 409 `expired`.
+So a mistyped correction that takes it there can still be put right.
+
+**Correct the date before approving a claim or granting its appeal.** Either fixes the claim's rate, so
+a date that would give it another is refused as 409 `decided`. A date that's after one of the roof's
+claims is `malformed`.
 
 ### Upgrading
 Data from before corrections opens as it is, and so does data from before appeals. The latter's

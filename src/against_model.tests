@@ -87,7 +87,9 @@ fn draw(edit rng: Rng, model: Model) -> Request {
 fn next_step(edit rng: Rng, filed: PlainClaim, remark: Str) -> Request {
   PlainClaim { serial, number, cost, .. } = filed
   amount = pick(edit rng, [filed.allowed else 0, cost / 3, cost - 1, cost, cost])
-  if filed.status == "pending" {
+  if rng.below(6) == 0 {
+    Request { caller: "desk", action: :correct(serial, 2000_01_01) }  // This takes any claim to 0%.
+  } else if filed.status == "pending" {
     allowed = if amount > 0 { some(amount) } else { none }
     decision = Decision { approve: amount > 0, allowed, reason: remark }
     Request { caller: "desk", action: :decide(serial, number, decision) }
@@ -236,19 +238,38 @@ test "the drawn requests reach every kind of reply but a cap's and a large body'
   }
 }
 
-test "the drawn corrections change pending claims' rates, and meet decided claims" {
+test "the drawn corrections change rates and meet fixed ones, and decisions meet claims at 0%" {
   var outcomes = Set<Text>()
   for seed in 0..10 {
     var model = Model {}, rng = random.new(u64(seed))
     for _ in 0..120 {
       (request, claims) = (draw(edit rng, model), copy model.claims)
       answer = model.answer(request)
+      is_expired = answer.body.contains("expired")
+      if is_expired and request.action is :decide(_, _, _) { outcomes.add("approving at 0%") }
+      if is_expired and request.action is :decide_appeal(_, _, _, _) {
+        outcomes.add("granting at 0%")
+      }
+
       if request.action is not :correct(_, _) { continue }
-      outcomes.add(if model.claims != claims { "rated afresh" } else { "{answer.status}" })
+      if model.claims == claims { outcomes.add("{answer.status}") }
+      for i, was in claims {
+        if model.claims[i] != was { outcomes.add("{was.status} rated afresh") }
+      }
     }
   }
 
-  expect outcomes.has_all(Set.of<Text>(["rated afresh", "200", "400", "403", "409"]))
+  wanted: List<Text> = [
+    "pending rated afresh",
+    "denied rated afresh",
+    "approving at 0%",
+    "granting at 0%",
+    "200",
+    "400",
+    "403",
+    "409",
+  ]
+  expect wanted.filter(one => not outcomes.has(one)) == []
 }
 
 // ## Simultaneous callers

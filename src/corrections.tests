@@ -151,21 +151,31 @@ test "a denied claim gets a new rate and nothing else, and a later grant pays at
     (roof, appeals) = (shown("R-1"), client("desk").get("/appeals"))
 
     (was, now) = (`"percent":100,"covered":100`, `"percent":90,"covered":90`)
-    expect correct("R-1", "2018-01-01").body == roof.body.replace(was, now)
+    expect correct("R-1", "2018-01-01").body
+      == roof.body.replace("2020-02-29", "2018-01-01").replace(was, now)
     expect client("desk").get("/appeals").body == appeals.body.replace(was, now)
     expect decide_appeal("R-1", 2, 100).int_at("appeal.payout") == 90
     expect outcome(correct("R-1", "2020-02-29")) == "409 decided"
   })
 }
 
-test "a correction is refused just if it would change a decided claim's rate" {
-  (approve, is_appealed) = (each(true, false), each(true, false))
+test "a correction is refused just if it would change an approved or granted claim's rate" {
+  // Allowing 1 on appeal pays nothing, and allowing 100 again dismisses it.
+  (approve, is_appealed, on_appeal) = each<(Bool, Bool, Int?)>(
+    (true, false, none),
+    (true, true, none),
+    (true, true, 100),
+    (false, true, 1),
+    (false, true, 500),
+  )
+
   with_server(() => {
     add_roof("R-1")
     _ = file("bob", "R-1", 500, "2025-08-01")  // at 75%
     _ = file("bob", "R-1", 100, "2025-01-01")  // at 80%
     _ = decide("R-1", 1, approve, if approve { 100 } else { none }, "Gutters")
     if is_appealed { _ = appeal("bob", "R-1", 1) }
+    if on_appeal is some(allowed) { _ = decide_appeal("R-1", 1, allowed) }
 
     before = shown("R-1")
     for installed in ["2019-08-01", "2020-08-02"] {
@@ -182,7 +192,7 @@ test "a correction is refused just if it would change a decided claim's rate" {
 
     if not is_appealed { _ = appeal("bob", "R-1", 1) }
     _ = decide_appeal("R-1", 1, 500)
-    expect shown("R-1").int_at("paid") == 375
+    expect shown("R-1").int_at("paid") == (on_appeal else 500) * 75 / 100
   })
 }
 

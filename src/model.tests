@@ -133,11 +133,11 @@ fn Model.correct(edit self, request: Request, serial: Str, installed: Int) -> An
   roof = @roof(serial)
   on_roof = @claims.filter(one => one.serial == serial)
   admit(request, request.caller == "desk", on_roof.all(one => one.date >= installed))
-  decided = on_roof.filter(one => one.status != "pending")
-  refuse_if(decided.any(one => one.percent != percent_on(one.date, installed)), 409, "decided")
+  upheld = on_roof.filter(one => one.status == "approved" or one.appeal?.status == "granted")
+  refuse_if(upheld.any(one => one.percent != percent_on(one.date, installed)), 409, "decided")
   @roofs[serial] = PlainRoof { ..roof, installed }
   for edit one in @claims {
-    if one.serial == serial and one.status == "pending" {
+    if one.serial == serial {
       one.percent = percent_on(one.date, installed)
       one.covered = one.cost * one.percent / 100
     }

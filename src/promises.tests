@@ -187,6 +187,27 @@ test "an approval that races with a correction pays the rate for the date that t
   })
 }
 
+test "a grant that races with a correction pays the rate that the roof ends with, and never 0%" {
+  (installed, percent) = each(("2018-01-01", 90), ("2000-01-01", 0))
+  with_server(() => {
+    add_roof("R-1")
+    _ = file("bob", "R-1", 100)
+    _ = decide("R-1", 1, false)
+    _ = appeal("bob", "R-1", 1)
+    (corrected, granted) = simulate(
+      only: [],
+      () => tasks.all(() => correct("R-1", installed), () => decide_appeal("R-1", 1, 100)),
+    )
+
+    roof = shown("R-1")
+    is_moved = roof.text_at("installed") == installed
+    rate = if is_moved { percent } else { 100 }
+    expect outcome(corrected) == if is_moved { "200" } else { "409 decided" }
+    expect outcome(granted) == if rate > 0 { "200" } else { "409 expired" }
+    expect roof.int_at("claims.0.percent") == rate and roof.int_at("paid") == rate
+  })
+}
+
 test "of a claim and a correction to a later date than the claim's, exactly one counts" {
   with_server(() => {
     add_roof("R-1")

@@ -315,8 +315,8 @@ spec fn Claim.is_rated_afresh(self, was: Claim, installed: Date) -> Bool {
     and self == Claim { ..was, percent: @percent, covered: @covered }
 }
 
-// R10. A decided claim can neither take a new rate nor keep a wrong one, so the date may only move
-// as far as leaves its rate right.
+// R10. A claim whose rate is fixed can't keep a wrong one either, so the date may only move as far
+// as leaves that rate right.
 pub fn Roof.correct(edit self, installed: Date) {
   claim succeeds == (old self).takes_correction(installed)
   claim if succeeds { @terms.installed == installed }
@@ -326,10 +326,10 @@ pub fn Roof.correct(edit self, installed: Date) {
     every i in 0..@claims.size { @claims[i].is_rated_afresh((old @claims)[i], installed) }
   }
 
-  // Nobody gains or loses a cent that was paid, and no decided claim changes.
+  // Nobody gains or loses a cent that was paid, and no approved or granted claim changes.
   claim @paid == old @paid
   claim every i in 0..@claims.size {
-    (old @claims)[i].status == :pending or @claims[i] == (old @claims)[i]
+    not (old @claims)[i].is_approved_or_granted() or @claims[i] == (old @claims)[i]
   }
 
   // No decision locks in a date unless it allowed some of a bill.
@@ -339,16 +339,21 @@ pub fn Roof.correct(edit self, installed: Date) {
 
   if installed == @terms.installed { return }
   if @claims.any(one => one.date < installed) { fail Refusal.malformed }
-  if @claims.any(one => one.status != :pending and one.rate_from(installed) != one.percent) {
+  if @claims.any(one => one.has_fixed_rate() and one.rate_from(installed) != one.percent) {
     fail Refusal.decided
   }
 
   @terms.installed = installed
   for edit one in @claims {
-    if one.status != :pending { continue }
+    if one.has_fixed_rate() { continue }
     one.percent = one.rate_from(installed)
     one.covered = coverage.share(one.cost, one.percent)
   }
+}
+
+// An approval or a granted appeal has been paid at the claim's rate, even if that came to 0.
+fn Claim.has_fixed_rate(self) -> Bool {
+  @status == :approved or (@appeal?.ruling?.allowed else 0) > 0
 }
 
 fn Claim.rate_from(self, installed: Date) -> Percent {

@@ -526,10 +526,22 @@ test "a correction leaves every claim at the rate for its date" {
   expect not allows_correction(before, Date { ..new_year, year: 2025 }, claims)
 }
 
-test "a claim only gets a new rate while it's pending, and by a correction" {
-  expect not allows_correction(with_claim_at_80(), new_year, [at_75_percent(at_80_percent)])
-  before = with_claim_at_80(each(true, false))
-  expect not allows_correction(before, a_year_earlier, before.roof("R-1").claims.map(at_75_percent))
+test "a claim only gets a new rate by a correction, and not once it's approved or granted" {
+  approve = each<Bool?>(none, true, false)
+  var before = with_claim_at_80(approve)
+  expect not allows_75_percent(before, new_year)
+  expect allows_75_percent(before, a_year_earlier) == (approve != true)
+  if approve != false { return }
+
+  _ = before.appeal("R-1", 1, "Flashing")
+  expect allows_75_percent(before, a_year_earlier)
+  allowed = each(0, 1)
+  _ = before.decide_appeal("R-1", 1, allowed, "Looked again")
+  expect allows_75_percent(before, a_year_earlier) == (allowed == 0)
+}
+
+fn allows_75_percent(before: State, installed: Date) -> Bool {
+  allows_correction(before, installed, before.roof("R-1").claims.map(at_75_percent))
 }
 
 test "a correction changes nothing else of a claim, and removes none" {

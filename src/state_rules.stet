@@ -51,7 +51,7 @@ pub State is saved_state.Stored {
     })
 
     kept_desk_corrects = tx.keeps_rule(
-      "only the desk corrects a date, which changes nothing else but pending claims' rates",
+      "only the desk corrects a date, which only re-rates claims that have nothing allowed",
       desk_corrects,
     )
     proved require kept_desk_corrects
@@ -330,9 +330,9 @@ fn last_allowed(filed: Claim) -> Int { filed.appeal?.ruling?.allowed else filed.
 
 fn is_correction(was: Roof, now: Roof) -> Bool { now.terms.installed != was.terms.installed }
 
-// Only a pending claim may have another rate.
+// A claim that's approved, or whose appeal was granted, may not have another rate.
 fn is_same_but_for_rate(was: Claim, now: Claim) -> Bool {
   now == was
-    or (was.status == :pending
+    or (last_allowed(was) == 0
       and now == Claim { ..was, percent: now.percent, covered: now.covered })
 }
