@@ -41,7 +41,7 @@ fn draw(edit rng: Rng, model: Model) -> Request {
   allowed = if rng.below(2) == 0 { some(pick(edit rng, parts)) } else { none }
 
   // Until there's a roof, most requests certify or register.
-  kinds = if model.roofs.is_empty() and rng.below(4) > 0 { 5 } else { 28 }
+  kinds = if model.roofs.is_empty() and rng.below(4) > 0 { 5 } else { 30 }
   var request = match rng.below(kinds) {
     0 | 1 => Request { caller: "desk", action: :certify(person, is_yes) }
     2..=4 => Request {
@@ -66,6 +66,8 @@ fn draw(edit rng: Rng, model: Model) -> Request {
     }
     23..=25 => Request { caller: "desk", action: :correct(serial, pick(edit rng, corrections)) }
     26 => Request { caller: "desk", action: :list_appeals }
+    27 => Request { caller: "desk", action: :list_appeals_after(serial, number) }
+    28 => Request { caller: "desk", action: :list_pending_after(serial, number) }
     else => Request { caller: "desk", action: :list_pending }
   }
 
@@ -142,7 +144,9 @@ fn send(request: Request) -> Reply {
       fields.put("allowed", allowed).put("reason", reason),
     )
     :list_pending => ("GET", "/pending", fields)
+    :list_pending_after(serial, number) => ("GET", "/pending/after/{serial}/{number}", fields)
     :list_appeals => ("GET", "/appeals", fields)
+    :list_appeals_after(serial, number) => ("GET", "/appeals/after/{serial}/{number}", fields)
   }
 
   sent = match request.flaw {

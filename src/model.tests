@@ -15,7 +15,9 @@ pub type Action =
   | appeal(Text, Int, Text)              // serial, number, grounds
   | decide_appeal(Text, Int, Int, Text)  // serial, number, allowed, reason
   | list_pending
+  | list_pending_after(Text, Int)
   | list_appeals
+  | list_appeals_after(Text, Int)
 
 pub data Decision { approve: Bool, allowed: Int? = none, reason: Text? = none }
 
@@ -117,16 +119,34 @@ fn Model.carry_out(edit self, request: Request) -> Answer {
       @decide_appeal(request, serial, number, allowed, reason)
     :list_pending => {
       refuse_if(caller != "desk", 403, "forbidden")
-      pending = @claims.filter(one => one.status == "pending").first_items(100).map(claim_json)
-      ok("\{\"claims\":[{pending.join(",")}]}")
+      @pending_from(0)
+    }
+    :list_pending_after(serial, number) => {
+      place = @claims.find_where(one => one.serial == serial and one.number == number)
+        else fail Refused { status: 404, word: "not_found" }
+      refuse_if(caller != "desk", 403, "forbidden")
+      @pending_from(place + 1)
     }
     :list_appeals => {
       refuse_if(caller != "desk", 403, "forbidden")
-      appealed = @appealed.map(((serial, number)) => copy @numbered(serial, number))
-      open = appealed.filter(one => one.appeal?.status == "open").first_items(100).map(claim_json)
-      ok("\{\"claims\":[{open.join(",")}]}")
+      @appeals_from(0)
+    }
+    :list_appeals_after(serial, number) => {
+      _ = @numbered(serial, number)
+      refuse_if(caller != "desk", 403, "forbidden")
+      place = @appealed.find((serial, number)) else fail Refused { status: 409, word: "no_appeal" }
+      @appeals_from(place + 1)
     }
   }
+}
+
+fn Model.pending_from(self, place: Int) -> Answer {
+  page(@claims[place..].filter(one => one.status == "pending"))
+}
+
+fn Model.appeals_from(self, place: Int) -> Answer {
+  appealed = @appealed[place..].map(((serial, number)) => copy @numbered(serial, number))
+  page(appealed.filter(one => one.appeal?.status == "open"))
 }
 
 fn Model.correct(edit self, request: Request, serial: Str, installed: Int) -> Answer {
@@ -289,6 +309,10 @@ fn anniversary(installed: Int, years: Int) -> Int {
 // ## The replies
 
 fn ok(take body: Text) -> Answer { Answer { status: 200, body } }
+
+fn page(waiting: [PlainClaim]) -> Answer {
+  ok("\{\"claims\":[{waiting.first_items(100).map(claim_json).join(",")}]}")
+}
 
 pub fn date_text(date: Int) -> Text {
   "{(date / 10_000).zero_pad(4)}-{(date / 100 % 100).zero_pad(2)}-{(date % 100).zero_pad(2)}"

@@ -1,5 +1,7 @@
 // The later pages of the desk's two lists, and the order of their refusals.
-import server/scenarios
+import json { Json }
+import random { Rng }
+import server/scenarios { power_loss, start }
 import ./scenes {
   add_roof, appeal, client, decide, decide_appeal, file, outcome, transfer, with_server,
 }
@@ -67,5 +69,81 @@ test "a later page is refused as not found, then forbidden, then no appeal" {
     }
 
     expect outcome(client("desk").get("/appeals/after/R-1/1")) == "409 no_appeal"
+  })
+}
+
+// ## Paging through a list that keeps changing
+
+type Kind = pending | appeals
+
+data Entry is Json { serial: Text, number: Int }
+
+// What one of the lists should hold, earliest first, and the claims that have yet to join it.
+data Queue { kind: Kind, waiting: List<Entry> = [], to_come: List<Entry> = [] }
+
+fn Queue.new(kind: Kind, roofs: Int, edit rng: Rng) -> Queue {
+  for i in 0..roofs { add_roof("R-{i}") }
+  var to_come = List.filled_by(300, i => Entry { serial: "R-{i % roofs}", number: i / roofs + 1 })
+  if kind == :appeals {
+    for one in to_come {
+      _ = file("bob", one.serial, 1)
+      _ = decide(one.serial, one.number, false)
+    }
+  }
+
+  rng.shuffle(edit to_come)
+  Queue { kind, to_come }
+}
+
+fn Queue.add_one(edit self) {
+  Entry { serial, number } = @to_come.pop() else return
+  added = if @kind == :pending { file("bob", serial, 1) } else { appeal("bob", serial, number) }
+  @waiting.push(Entry { serial, number: added.int_at("number") })
+}
+
+fn Queue.decide_at(edit self, place: Int, is_yes: Bool) {
+  Entry { serial, number } = @waiting.remove(place)
+  decided = match @kind {
+    :pending => decide(serial, number, is_yes)
+    :appeals => decide_appeal(serial, number, if is_yes { 1 } else { 0 })
+  }
+
+  expect decided.status() == 200
+}
+
+fn page_after(kind: Kind, last: Entry?) -> List<Entry> {
+  cursor = last.map(one => "/after/{one.serial}/{one.number}") else ""
+  json.decode<List<Entry>>(listed("/{kind}{cursor}"))
+}
+
+test "paging reaches all that's still waiting, once each and in order, as others come and go" {
+  set_time_limit(120s)
+  (kind, roofs, seed) = (each(Kind.all), each(3, 20, 150), each(0..3))
+  with_server(() => {
+    var rng = random.new(u64(seed))
+    var queue = Queue(kind, roofs, edit rng), seen = List<Entry>()
+    for _ in 0..230 { queue.add_one() }
+    loop {
+      page = page_after(kind, seen.last())
+      expect page == queue.waiting.filter(one => not seen.has(one)).first_items(100)
+      last = page.last() else break
+      seen.extend(page)
+
+      if rng.below(2) == 0 and queue.waiting.find(last) is some(place) {
+        queue.decide_at(place, true)
+      }
+
+      for _ in 0..20 {
+        queue.add_one()
+        queue.decide_at(rng.below(queue.waiting.size), rng.below(2) == 0)
+      }
+
+      if rng.below(3) == 0 {
+        power_loss()
+        start([])
+      }
+    }
+
+    expect seen.filter(one => queue.waiting.has(one)) == queue.waiting
   })
 }
