@@ -25,6 +25,8 @@
     roof's price, `paid`, installer, owner and transfers as they were, and touches no other roof.
 13. No claim is newly approved, and no appeal newly granted, at 0%. Any that older data has stay as
     they are.
+14. Paging on from each page's last claim reaches every claim or appeal that's still waiting, once
+    each and in order, even while others are filed and decided.
 
 ## Other rules that a user would notice
 - If a body repeats a field, the last value counts. A body that begins with a byte-order mark, or

@@ -172,13 +172,9 @@ pub spec fn Roof.has_pending(self, number: Int) -> Bool {
   1 <= number <= @claims.size and @claims[number - 1].status == :pending
 }
 
-// Whether this is the sequence of its first pending claim.
+// Whether this is the sequence of one of its pending claims.
 pub spec fn Roof.has_waited_since(self, sequence: Int) -> Bool {
-  any i in 0..@claims.size {
-    @claims[i].sequence == sequence
-      and @claims[i].status == :pending
-      and every earlier in 0..i { @claims[earlier].status != :pending }
-  }
+  any one in @claims { one.sequence == sequence and one.status == :pending }
 }
 
 pub spec fn Roof.keeps_other_claims(self, was: Roof, number: Int) -> Bool {
@@ -254,10 +250,9 @@ pub fn Roof.appeal(edit self, number: Int, grounds: Remark, sequence: Int) {
   @claims[number - 1].appeal = Frozen.of(Appeal { sequence, grounds })
 }
 
-// Whether this is the sequence of its earliest open appeal.
+// Whether this is the sequence of one of its open appeals.
 pub spec fn Roof.has_appealed_since(self, sequence: Int) -> Bool {
-  (any one in @claims { one.open_since() == sequence })
-    and every one in @claims { (one.open_since() else sequence) >= sequence }
+  any one in @claims { one.open_since() == sequence }
 }
 
 pub spec fn Roof.takes_ruling(self, number: Int, allowed: Int) -> Bool {

@@ -7,8 +7,8 @@ import ./fields { Fields }
 import ./people { is_desk }
 import ./refusal { Refusal }
 import ./replies { ClaimReply, InstallerReply, QueueReply, RoofReply }
-import ./roof { Roof, Terms }
-import ./state { State, database }
+import ./roof { Claim, Roof, Terms }
+import ./state { State, Waiting, database }
 
 type Caller = SignedIn<Text>
 
@@ -24,7 +24,9 @@ pub fn add_routes(edit router: http.Router<Text>) {
   router.write("POST /roofs/:serial/claims/:number/appeal", appeal_claim)
   router.write("POST /roofs/:serial/claims/:number/appeal/decision", decide_appeal)
   router.read("GET /pending", list_pending)
+  router.read("GET /pending/after/:serial/:number", list_pending_after)
   router.read("GET /appeals", list_appeals)
+  router.read("GET /appeals/after/:serial/:number", list_appeals_after)
 }
 
 // Makes one change, which is given the caller's name. A refusal undoes it.
@@ -180,14 +182,44 @@ fn list_pending(caller: Caller, request: Request) -> QueueReply {
   claim if succeeds { caller.id == "desk" }
 
   if not is_desk(caller.id) { fail Refusal.forbidden.to_error() }
-  pending = database.read(request, state => state.pending())
-  QueueReply { claims: pending.map(one => ClaimReply(one.serial, one.number, one.filed)) }
+  queue_reply(database.read(request, state => state.pending()))
+}
+
+fn list_pending_after(caller: Caller, request: Request, serial: Str, number: Str) -> QueueReply {
+  claim if succeeds { caller.id == "desk" }
+
+  last = last_seen(request, serial, number)
+  if not is_desk(caller.id) { fail Refusal.forbidden.to_error() }
+  queue_reply(database.read(request, state => state.pending(after: last.sequence)))
 }
 
 fn list_appeals(caller: Caller, request: Request) -> QueueReply {
   claim if succeeds { caller.id == "desk" }
 
   if not is_desk(caller.id) { fail Refusal.forbidden.to_error() }
-  appealed = database.read(request, state => state.open_appeals())
-  QueueReply { claims: appealed.map(one => ClaimReply(one.serial, one.number, one.filed)) }
+  queue_reply(database.read(request, state => state.open_appeals()))
+}
+
+fn list_appeals_after(caller: Caller, request: Request, serial: Str, number: Str) -> QueueReply {
+  claim if succeeds { caller.id == "desk" }
+
+  last = last_seen(request, serial, number)
+  if not is_desk(caller.id) { fail Refusal.forbidden.to_error() }
+  sequence = last.appeal?.sequence else fail Refusal.no_appeal.to_error()
+  queue_reply(database.read(request, state => state.open_appeals(after: sequence)))
+}
+
+// Returns the claim that a later page starts after. Its sequence never changes, nor its appeal's,
+// so the page itself can be read separately.
+fn last_seen(request: Request, serial: Str, number: Str) -> Claim {
+  database.read(
+    request,
+    state => copy state.roof(serial).numbered(claim_number(number)),
+  ) catch Refusal(refusal) {
+    fail refusal.to_error()
+  }
+}
+
+fn queue_reply(page: [Waiting]) -> QueueReply {
+  QueueReply { claims: page.map(one => ClaimReply(one.serial, one.number, one.filed)) }
 }

@@ -31,8 +31,8 @@ pub const database = saved_state.Database<State>.new()
 pub data RoofIndexes {
   installer: store.Index<Text>,
   owner: store.Index<Text>,  // A void roof has no key here, so it takes none of its owner's places.
-  first_pending: store.Index<Int>,  // The sequence of the roof's earliest pending claim, if any.
-  first_appeal: store.Index<Int>,  // The same for its earliest open appeal.
+  pending: store.Index<Int>,  // The sequence of each of the roof's pending claims.
+  on_appeal: store.Index<Int>,  // The same for its open appeals.
 }
 
 RoofIndexes is store.Indexes<Text, Roof> {
@@ -46,25 +46,20 @@ RoofIndexes is store.Indexes<Text, Roof> {
 
     // The pending list finds roofs by this one, so a wrong key would hide a claim from the desk.
     claim every sequence: Int {
-      @first_pending.has(sequence)
-        == ((old @first_pending).has(sequence) or roof.has_waited_since(sequence))
+      @pending.has(sequence) == ((old @pending).has(sequence) or roof.has_waited_since(sequence))
     }
 
     // The same goes for the list of appeals.
     claim every sequence: Int {
-      @first_appeal.has(sequence)
-        == ((old @first_appeal).has(sequence) or roof.has_appealed_since(sequence))
+      @on_appeal.has(sequence)
+        == ((old @on_appeal).has(sequence) or roof.has_appealed_since(sequence))
     }
 
     @installer.add(roof.terms.installer)
     if not roof.is_void() { @owner.add(roof.owner) }
-    if roof.claims.first_where(one => one.status == :pending) is some(first) {
-      @first_pending.add(first.sequence)
-    }
-
-    // Claims can be appealed in any order, so the earliest appeal needn't be on the first of them.
-    if roof.claims.filter_map(one => one.open_since()).min() is some(first) {
-      @first_appeal.add(first)
+    for one in roof.claims {
+      if one.status == :pending { @pending.add(one.sequence) }
+      if one.open_since() is some(sequence) { @on_appeal.add(sequence) }
     }
   }
 }
@@ -238,24 +233,38 @@ pub fn State.decide(
 
 pub data Waiting { serial: Text, number: Int, filed: Claim }
 
-spec fn State.is_waiting(self, one: Waiting) -> Bool {
-  one.filed.status == :pending and @has_claim(one.serial, one.number, one.filed)
+spec fn State.is_waiting(self, one: Waiting, after: Int?) -> Bool {
+  one.filed.status == :pending
+    and (after is none or one.filed.sequence > (after else 0))
+    and @has_claim(one.serial, one.number, one.filed)
 }
 
-// Returns the earliest pending claims, earliest first. The first n of those are all on the n roofs
-// that have waited longest, so the index needs only one entry for a roof, and not one for a claim.
-pub fn State.pending(self) -> List<Waiting> {
+// Returns the roofs that have one of the first 100 keys after `after` in this index, once each.
+inline fn State.roofs_on_page(
+  self,
+  by: pure fn(RoofIndexes) -> store.Index<Int>,
+  after: Int?,
+) -> Map<Text, Roof> {
+  @roofs.all_by(by).after(after).limit(max_listed).to_map()
+}
+
+fn comes_after(sequence: Int, after: Int?) -> Bool {
+  if after is some(last) { sequence > last } else { true }
+}
+
+// Returns the earliest pending claims, earliest first. A later page starts `after` a sequence.
+pub fn State.pending(self, after: Int? = none) -> List<Waiting> {
   claim result.size <= 100
-  claim every one in result { @is_waiting(one) }
+  claim every one in result { @is_waiting(one, after) }
   claim every i in 1..result.size { result[i - 1].filed.sequence <= result[i].filed.sequence }
 
   var found = List<Waiting>()
-  for row in @roofs.all_by(it => it.first_pending).limit(max_listed) {
-    invariant every one in found { @is_waiting(one) }
+  for serial, roof in @roofs_on_page(it => it.pending, after) {
+    invariant every one in found { @is_waiting(one, after) }
 
-    for index, filed in row.value().claims {
-      if filed.status != :pending { continue }
-      found.push(Waiting { serial: row.key(), number: index + 1, filed })
+    for index, filed in roof.claims {
+      if filed.status != :pending or not comes_after(filed.sequence, after) { continue }
+      found.push(Waiting { serial, number: index + 1, filed })
     }
   }
 
@@ -304,17 +313,18 @@ pub fn State.decide_appeal(
   roof.numbered(number)
 }
 
-spec fn State.is_on_appeal(self, one: Waiting) -> Bool {
+spec fn State.is_on_appeal(self, one: Waiting, after: Int?) -> Bool {
   one.filed.appeal is some(appeal)
     and appeal.ruling is none
+    and (after is none or appeal.sequence > (after else 0))
     and @has_claim(one.serial, one.number, one.filed)
 }
 
 // Returns the claims with the earliest open appeals, earliest first. It finds them as `pending`
 // does.
-pub fn State.open_appeals(self) -> List<Waiting> {
+pub fn State.open_appeals(self, after: Int? = none) -> List<Waiting> {
   claim result.size <= 100
-  claim every one in result { @is_on_appeal(one) }
+  claim every one in result { @is_on_appeal(one, after) }
   claim every i in 1..result.size {
     result[i - 1].filed.appeal is some(earlier)
       and result[i].filed.appeal is some(later)
@@ -322,12 +332,12 @@ pub fn State.open_appeals(self) -> List<Waiting> {
   }
 
   var found = List<Waiting>()
-  for row in @roofs.all_by(it => it.first_appeal).limit(max_listed) {
-    invariant every one in found { @is_on_appeal(one) }
+  for serial, roof in @roofs_on_page(it => it.on_appeal, after) {
+    invariant every one in found { @is_on_appeal(one, after) }
 
-    for index, filed in row.value().claims {
-      if filed.open_since() is none { continue }
-      found.push(Waiting { serial: row.key(), number: index + 1, filed })
+    for index, filed in roof.claims {
+      if not comes_after(filed.open_since() else continue, after) { continue }
+      found.push(Waiting { serial, number: index + 1, filed })
     }
   }
 
