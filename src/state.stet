@@ -57,7 +57,20 @@ RoofIndexes is store.Indexes<Text, Roof> {
 
     @installer.add(roof.terms.installer)
     if not roof.is_void() { @owner.add(roof.owner) }
-    for one in roof.claims {
+    for done, one in roof.claims {
+      invariant every sequence: Int {
+        @pending.has(sequence)
+          == ((old @pending).has(sequence) or any i in 0..done {
+            roof.claims[i].sequence == sequence and roof.claims[i].status == :pending
+          })
+      }
+
+      invariant every sequence: Int {
+        @on_appeal.has(sequence)
+          == ((old @on_appeal).has(sequence)
+            or any i in 0..done { roof.claims[i].open_since() == sequence })
+      }
+
       if one.status == :pending { @pending.add(one.sequence) }
       if one.open_since() is some(sequence) { @on_appeal.add(sequence) }
     }
