@@ -5,7 +5,8 @@ import server/scenarios {
   start,
 }
 import ./scenes {
-  add_roof, certify, client, file, outcome, restart_with_people, token_of, transfer, with_server,
+  add_roof, certify, client, decide, file, outcome, restart_with_people, token_of, transfer,
+  with_server,
 }
 
 with scenarios
@@ -422,6 +423,69 @@ test "the owner's examples of a correction" {
       desk.post("/roofs/R-3/claims/1/decision", `{"approve":true}`),
       200,
       `{"number":1,"percent":80,"covered":8000,"status":"approved","allowed":10001,"payout":8000}`,
+    )
+  })
+}
+
+// Leaves R-2 and R-3 with the pending claims that the earlier examples leave them.
+fn set_up_pending_claims() {
+  for serial in ["R-2", "R-3"] { add_roof(serial) }
+  for serial in ["R-2", "R-2", "R-2", "R-3", "R-3"] { _ = file("bob", serial, 1_000) }
+  for serial in ["R-2", "R-3"] { _ = decide(serial, 1, true) }
+}
+
+test "the owner's examples of a misspelled allowance and a later page" {
+  with_server(() => {
+    desk = client("desk")
+    set_up_pending_claims()
+    misspelled = `{"approve":true,"alowed":500,"reason":"Gutters are not covered"}`
+    expect outcome(desk.post("/roofs/R-3/claims/2/decision", misspelled)) == "400 malformed"
+
+    page = desk.get("/pending/after/R-2/2")
+    expect page.status() == 200 and page.int_at("claims.size") == 2
+    expect_fields(page.json_at("claims.0"), `{"serial":"R-2","number":3,"status":"pending"}`)
+    expect_fields(page.json_at("claims.1"), `{"serial":"R-3","number":2,"status":"pending"}`)
+  })
+}
+
+test "the owner's examples of a claim that's denied at 0%, and then rated afresh" {
+  with_server(() => {
+    (desk, ann, bob) = (client("desk"), client("ann"), client("bob"))
+    _ = certify("ann", true)
+    expect_reply(
+      ann.post("/roofs", `{"serial":"R-4","owner":"bob","price":900000,"installed":"2012-05-10"}`),
+      201,
+      `{"serial":"R-4","installed":"2012-05-10"}`,
+    )
+
+    expect_reply(
+      bob.post("/roofs/R-4/claims", `{"date":"2026-05-09","cost":600000}`),
+      201,
+      `{"number":1,"percent":35,"covered":210000,"status":"pending"}`,
+    )
+
+    mistyped = desk.put("/roofs/R-4/installed", `{"installed":"2001-05-10"}`)
+    expect_reply(mistyped, 200, `{"installed":"2001-05-10"}`)
+    expect mistyped.int_at("claims.size") == 1
+    expect_fields(
+      mistyped.json_at("claims.0"),
+      `{"number":1,"percent":0,"covered":0,"status":"pending"}`,
+    )
+
+    path = "/roofs/R-4/claims/1/decision"
+    expect outcome(desk.post(path, `{"approve":true}`)) == "409 expired"
+    expect_reply(
+      desk.post(path, `{"approve":false,"reason":"Out of warranty"}`),
+      200,
+      `{"number":1,"percent":0,"status":"denied","allowed":0,"payout":0}`,
+    )
+
+    corrected = desk.put("/roofs/R-4/installed", `{"installed":"2021-05-10"}`)
+    expect_reply(corrected, 200, `{"installed":"2021-05-10","paid":0}`)
+    expect corrected.int_at("claims.size") == 1
+    expect_fields(
+      corrected.json_at("claims.0"),
+      `{"number":1,"percent":80,"covered":480000,"status":"denied","allowed":0,"reason":"Out of warranty","payout":0,"appeal":null}`,
     )
   })
 }
