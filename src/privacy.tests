@@ -54,7 +54,7 @@ test "another installer and owner can't tell what became of a roof" {
       for to in ["desk", "ann", "bob"] { _ = transfer("cat", serial, to) }
     }
 
-    worlds.also_get(["/roofs/R-1", "/roofs/R-1/claims/1"])
+    worlds.also_get(["/roofs/R-1", "/roofs/R-1/claims/1", "/pending/after/R-1/1"])
   })
 }
 
@@ -100,5 +100,6 @@ test "a seller can't tell what became of a roof after the sale" {
     }
 
     worlds.also_get(["/roofs/R-1", "/roofs/R-1/claims/1", "/roofs/R-1/claims/2"])
+    worlds.also_get(["/pending/after/R-1/1", "/appeals/after/R-1/2"])
   })
 }

@@ -44,6 +44,7 @@ try:
     filed += [send_largest("cat", "POST", claims, repair) for repair in repairs]
     assert Client().call("cat", "POST", claims, dearest) == (409, {"error": "limit"})
     assert send_largest("desk", "GET", "/pending", dearest) == {"claims": filed[:100]}
+    assert send_largest("desk", "GET", f"/pending/after/{SERIAL}/100", dearest) == {"claims": filed[100:]}
     assert send_largest("ann", "GET", f"/roofs/{SERIAL}", dearest)["claims"] == filed
 
     installed = f"/roofs/{SERIAL}/installed"
@@ -64,6 +65,7 @@ try:
         send_largest("desk", "POST", f"{path}/decision", {"approve": True, "allowed": 999_999_999, "reason": text}, spaced)
         appealed.append(send_largest(claim["claimant"], "POST", f"{path}/appeal", {"grounds": text}))
     assert send_largest("desk", "GET", "/appeals", dearest) == {"claims": appealed[:100]}
+    assert send_largest("desk", "GET", f"/appeals/after/{SERIAL}/99", dearest) == {"claims": appealed[99:]}
 
     in_full = {"allowed": 1_000_000_000, "reason": text}
     ruled = [send_largest("desk", "POST", f"{claims}/{number}/appeal/decision", in_full) for number in range(1, 200)]
