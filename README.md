@@ -22,8 +22,10 @@ from another site's page is `unauthorized`, even with a good token.
 
 ### Names
 A name in a `name:token` pair is 1 to 255 bytes of UTF-8, with no space at either end, and no comma,
-colon, double quote, brace or ASCII control character. If TOKENS can't be read as such pairs, the
-server won't start, and quotes none of it, since any part might be a token.
+colon, double quote, brace or ASCII control character. TOKENS may also be a JSON object that maps each
+token to a name, as in `{"d-token":"desk"}`. A name there may have that punctuation, with `}` written
+as `\u007d`. If TOKENS can't be read in either form, the server won't start, and quotes none of it,
+since any part might be a token.
 
 A name that has a `/` also can't have `.` or `..` as one of its pieces, when it's split at each `/`,
 `\` and `;`. No path could certify it. So `a/b`, `a/b.c` and `..` are allowed, but `a/../b`, `./a` and

@@ -1,6 +1,6 @@
 // A warranty desk for roofs. SPEC.md describes it, and NOTES.md lists what must always hold.
 //
-// Settings: PORT, DATA (the folder for its data) and TOKENS (name:token pairs).
+// Settings: PORT, DATA (the folder for its data) and TOKENS (name:token pairs, or JSON).
 
 import cores
 import settings

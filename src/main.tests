@@ -5,8 +5,8 @@ import server/scenarios {
   start,
 }
 import ./scenes {
-  add_roof, certify, client, decide, file, outcome, restart_with_people, token_of, transfer,
-  with_server,
+  add_roof, certify, client, decide, file, outcome, restart_with_people, roof_body, token_of,
+  transfer, with_server,
 }
 
 with scenarios
@@ -148,6 +148,21 @@ fn expect_no_start(name: Str) {
 
 test "the server won't start with a name that can't be certified, and says which" {
   with_server(() => expect_no_start("a/../b"))
+}
+
+test "TOKENS may be a JSON object, whose names can be certified and are checked as a pair's are" {
+  (name, exit_codes) = each<(Text, List<Int>)>((`Roofs, Inc: "East"`, []), ("a/../b", [2]))
+  with_server(() => {
+    kill()
+    since = checkpoint()
+    tokens = json.object().put(token_of("desk"), "desk").put(token_of(name), name).finish()
+    start(["TOKENS={tokens}"])
+    expect since.exit_codes() == exit_codes
+    if program_is_running() {
+      expect certify(name, true).text_at("name") == name
+      expect client(name).post("/roofs", roof_body("R-1", owner: name)).text_at("installer") == name
+    }
+  })
 }
 
 // Returns every name of one to four of the parts that can split a path, or name a folder in one.
