@@ -50,6 +50,8 @@ The desk leaves out $2,500 of gutters, and so pays $2,450:
     call b-token POST /roofs/R-1/claims '{"date":"2026-03-01","cost":600000}'
     call d-token POST /roofs/R-1/claims/3/decision '{"approve":true,"allowed":350000,"reason":"Gutters are not covered"}'
 
+A claim's decision with any other field, such as a misspelled `alowed`, is `malformed` and pays nothing.
+
 Bob reads the reason and appeals. He could do both even if he had sold the roof:
 
     call b-token GET /roofs/R-1/claims/3
@@ -87,16 +89,34 @@ So a mistyped correction that takes it there can still be put right.
 a date that would give it another is refused as 409 `decided`. A date that's after one of the roof's
 claims is `malformed`.
 
+### Paging through the lists
+`GET /pending` and `GET /appeals` each give the earliest 100 at most. For the next page, name the last
+claim of the one before, and go on until a page is empty:
+
+    call d-token GET /pending/after/R-1/2
+    call d-token GET /appeals/after/R-1/3
+
+That works even if the claim or its appeal has been decided since, so the desk can decide as it goes.
+
+### Limits to know about
+- Any claim that's dated before a corrected date blocks the correction, even a denied one.
+- A reference only marks one claimant's repeats, so only the desk can catch a buyer who claims the
+  seller's invoice.
+- A price or an owner can't be corrected. Passing a roof to the right owner counts as a transfer.
+- Expired roofs count toward an owner's 10,000.
+- A name that's used again in TOKENS inherits its roofs and its certification.
+
 ### Upgrading
-Data from before corrections opens as it is, and so does data from before appeals. The latter's
-approvals allowed their whole cost, and its denials can be appealed. Take a backup first, since a
-build from before appeals refuses data that has a reason or an appeal.
+Data from any earlier build opens as it is, and any approvals or grants at 0% stay as they are. In data
+from before appeals, approvals allowed their whole cost, and denials can be appealed. Take a backup
+first, since a build from before appeals refuses data that has a reason or an appeal.
 
 ### Memory
 The data is held in memory too, and should fit in half of what the server has. The caps allow 100,000
 roofs and 20 million claims. With that many, references of 40 bytes, names of 6 and no reasons or
-appeals, the server took 4.7 GB and restarted in under 25 seconds. Give such a desk 10 GB. Each claim
-holds its claimant's name, so allow 40 MB more for each further byte in a typical name.
+appeals, the server took 4.7 GB and restarted in under 25 seconds. The list of pending claims adds
+0.35 GB if it has them all. Give such a desk 10 GB. Each claim holds its claimant's name, so allow
+40 MB more for each further byte in a typical name.
 
 Reasons and grounds add about their own length, and an appeal about 100 bytes besides. The first two
 columns were measured on a million claims, with texts of the full 300 bytes, and the last is scaled
@@ -111,8 +131,9 @@ up from that.
 **The arithmetic** (src/coverage.stet, src/roof.stet)
 - **P1.** For any nonnegative age and cost, the covered amount is exactly R4's, and never above the
   cost. A roof's age is R3's count of anniversaries.
-- **P2.** Approval is allowed exactly when a claim is pending. It pays what's due, as far as the
-  price goes, and gives a new `paid` that's the old one plus the payout, and never above the price.
+- **P2.** The approval function allows exactly a claim that's pending. It pays what's due, as far as
+  the price goes, and gives a new `paid` that's the old one plus the payout, and never above the price.
+  The refusal at 0% is a rule of its own, below.
 - A roof's `paid` is always the sum of its claims' and appeals' payouts, and at most its price. Only
   an approved claim has a payout of its own.
 - A claim and its appeal together pay the claim's rate on the amount last allowed. They pay less only
@@ -125,8 +146,9 @@ as well, and no change may skip their proofs.
 - A new roof has no claims or transfers, and has paid nothing. No roof or claim is removed, and a
   roof's installer and price never change.
 - Only the desk changes a roof's date. That leaves its `paid`, owner, transfers and claims as they
-  were, except for pending claims' percent and covered amount. Afterward no claim is dated before the
-  installation, and each, decided or not, has R4's percent and covered amount by the new date.
+  were, except for the percent and covered amount of claims that are neither approved nor granted on
+  appeal. Afterward no claim is dated before the installation, and each, decided or not, has R4's
+  percent and covered amount by the new date.
 - Only its owner transfers a roof or claims on it, and neither after the second transfer. A transfer
   is to someone else, and always counts.
 - A new claim is pending, has no appeal, is dated no earlier than the installation, has R4's percent
@@ -139,13 +161,14 @@ as well, and no change may skip their proofs.
   appeal starts open, and is queued behind all earlier ones.
 - An appeal only changes when the desk decides it, once. That allows from the claim's `allowed` to its
   cost, and pays exactly R9's payout.
+- No claim is newly approved, and no appeal newly granted, at 0%.
 - No change goes past any of the five caps.
 
 **What's accepted** (src/state.stet, src/roof.stet). These hold once a route has accepted the caller
 and read the body.
 - Certifying, registering, correcting, transferring, filing, deciding, appealing and deciding an appeal
   are refused only when R2, R5 to R10 or a cap says so. R10 does refuse a correction that would change
-  a decided claim's rate.
+  the rate of a claim that's approved or granted, and a denial alone never makes one `decided`.
 - Each stores the values that it was given, and changes no other installer or roof. A decision or an
   appeal changes no other claim.
 - Correcting a roof to the date that it has leaves it as it was.
@@ -153,18 +176,19 @@ and read the body.
 
 **What's shown** (src/routes.stet, src/replies.stet, src/state.stet)
 - `GET /roofs/{serial}` succeeds for nobody but the desk, the installer and the owner, and
-  `GET /pending` and `GET /appeals` for nobody but the desk.
+  `GET /pending`, `GET /appeals` and their later pages for nobody but the desk.
 - The reply that's prepared for a roof has its exact fields and claims. Anyone who may not see the roof
   gets the same `forbidden`, whatever it holds.
 - The reply that's prepared for one claim has its exact fields and appeal. It's only for its claimant
   and those who may see the roof, so a seller gets the same `forbidden` for any of the buyer's claims.
-- The pending list has at most 100 claims. Each is a stored claim that's pending, and they're in the
-  order of filing. An empty list would meet that too: that it has the earliest ones, once each, is
-  only tested. The same goes for the list of open appeals, in the order of appealing.
+- A page of the pending list has at most 100 claims. Each is a stored claim that's pending and was
+  filed after the page's starting point, and they're in the order of filing. An empty page would meet
+  that too: that it has the earliest ones, once each, is only tested, and so is finding the starting
+  point. The same goes for a page of open appeals, in the order of appealing.
 
 **Where the proofs stop**
 - What's accepted and what's shown are proved of the functions that the routes call, except for who
-  may use the three GETs above. That a route passes on the right caller, roof and values, adds no
+  may use the five GETs above. That a route passes on the right caller, roof and values, adds no
   wrong refusal and sends the answer unchanged is only tested.
 - That a valid call never ends in an internal error (500) is only tested. A full disk or memory can
   also refuse a valid change.
@@ -182,7 +206,14 @@ and read the body.
   an appeal, and that a retry after a failure pays once (src/promises.tests).
 - That an acknowledged correction survives a kill or a power failure, and that one which races with a
   claim or a decision leaves every claim at the right rate (src/promises.tests).
-- That data from before appeals opens, and can be appealed and corrected (test/open_old_data.py).
+- That paging reaches every claim or appeal that's still waiting, once each and in order, while others
+  are filed and decided, and across a power failure (src/paging.tests).
+- That each page comes within a second with 100,000 roofs waiting. slow/page_through_every_roof.py
+  checks that, and has to be run by hand.
+- That a claim's decision refuses unknown fields, and that every other body ignores them
+  (src/against_model.tests).
+- That data from before appeals opens, and can be appealed and corrected (test/open_old_data.py), and
+  that older approvals and grants at 0% stay as they are (test/open_approvals_at_0.py).
 - That exactly one caller wins a race for the last place under a cap, and the rest get `limit`.
   test/race_for_the_caps.py tries four caps on the built program. The cap of 100,000 roofs is raced
   in slow/fill_to_the_caps.py, which has to be run by hand.
