@@ -104,7 +104,8 @@ That works even if the claim or its appeal has been decided since, so the desk c
   seller's invoice.
 - A price or an owner can't be corrected. Passing a roof to the right owner counts as a transfer.
 - Expired roofs count toward an owner's 10,000.
-- A name that's used again in TOKENS inherits its roofs and its certification.
+- A name that's used again in TOKENS inherits its roofs and claims, and its certification unless the
+  desk has removed that.
 
 ### Upgrading
 Data from any earlier build opens as it is, and any approvals or grants at 0% stay as they are. In data
