@@ -134,6 +134,19 @@ fn rate_rules(before: State, after: State, edit tx: Tx) {
   kept_rated = tx.keeps_rule("a new claim is covered at the rate for its date", rated)
   proved require kept_rated
 
+  rate_stays = all_edits(before, after, (was, now) => {
+    every i in 0..min(was.claims.size, now.claims.size) {
+      has_same_rate(was.claims[i], now.claims[i])
+        or (is_correction(was, now) and last_allowed(was.claims[i]) == 0)
+    }
+  })
+
+  kept_rate_stays = tx.keeps_rule(
+    "a claim's rate only changes in a correction, and not once any of it is allowed",
+    rate_stays,
+  )
+  proved require kept_rate_stays
+
   desk_corrects = all_corrections(before, after, (was, now) => {
     tx.user_id == "desk"
       and now.paid == was.paid
@@ -144,7 +157,7 @@ fn rate_rules(before: State, after: State, edit tx: Tx) {
   })
 
   kept_desk_corrects = tx.keeps_rule(
-    "only the desk corrects a date, which only re-rates claims that have nothing allowed",
+    "only the desk corrects a date, which changes nothing else but claims' rates",
     desk_corrects,
   )
   proved require kept_desk_corrects
@@ -176,11 +189,12 @@ fn is_rated(filed: Claim, installed: Date) -> Bool {
 
 fn is_correction(was: Roof, now: Roof) -> Bool { now.terms.installed != was.terms.installed }
 
-// A claim that's approved, or whose appeal was granted, may not have another rate.
+fn has_same_rate(was: Claim, now: Claim) -> Bool {
+  now.percent == was.percent and now.covered == was.covered
+}
+
 fn is_same_but_for_rate(was: Claim, now: Claim) -> Bool {
-  now == was
-    or (last_allowed(was) == 0
-      and now == Claim { ..was, percent: now.percent, covered: now.covered })
+  now == Claim { ..was, percent: now.percent, covered: now.covered }
 }
 
 fn last_allowed(filed: Claim) -> Int { filed.appeal?.ruling?.allowed else filed.allowed() }
@@ -188,17 +202,15 @@ fn last_allowed(filed: Claim) -> Int { filed.appeal?.ruling?.allowed else filed.
 // ## Deciding a claim
 
 fn decision_rules(before: State, after: State, edit tx: Tx) {
-  // `desk_corrects` covers a correction.
   desk_decides = all_edits(before, after, (was, now) => {
-    is_correction(was, now)
-      or (was.claims.size <= now.claims.size and every i in 0..was.claims.size {
-        now.claims[i] == Claim { ..was.claims[i], appeal: now.claims[i].appeal }
-          or (tx.user_id == "desk" and is_decision(was.claims[i], now.claims[i]))
-      })
+    was.claims.size <= now.claims.size and every i in 0..was.claims.size {
+      is_same_but_for_rate_and_appeal(was.claims[i], now.claims[i])
+        or (tx.user_id == "desk" and is_decision(was.claims[i], now.claims[i]))
+    }
   })
 
   kept_desk_decides = tx.keeps_rule(
-    "apart from its appeal or a correction, a claim only changes when the desk decides it, once",
+    "apart from its rate and its appeal, a claim only changes when the desk decides it, once",
     desk_decides,
   )
   proved require kept_desk_decides
@@ -214,6 +226,11 @@ fn decision_rules(before: State, after: State, edit tx: Tx) {
   kept_pays_due =
     tx.keeps_rule("an approval pays the rate on what it allows, as far as the price goes", pays_due)
   proved require kept_pays_due
+}
+
+// Those two have rules of their own, in `rate_rules` and `appeal_rules`.
+fn is_same_but_for_rate_and_appeal(was: Claim, now: Claim) -> Bool {
+  now == Claim { ..was, percent: now.percent, covered: now.covered, appeal: now.appeal }
 }
 
 // An approval of just part of the cost has to give a reason.
@@ -357,7 +374,7 @@ fn all_new_claims(before: State, after: State, rule: fn(Roof, Claim) -> Bool) ->
 }
 
 // Tests each claim that an edited roof already had, given the roof as it was, and then the claim as
-// it was and as it is now. By `desk_decides` and `desk_corrects`, none is removed.
+// it was and as it is now. By `desk_decides`, none is removed.
 fn all_old_claims(before: State, after: State, rule: fn(Roof, Claim, Claim) -> Bool) -> Bool {
   all_edits(before, after, (was, now) => {
     every i in 0..min(was.claims.size, now.claims.size) { rule(was, was.claims[i], now.claims[i]) }
