@@ -55,8 +55,14 @@ pub fn Claim.allowed(self) -> Int {
   if @status == :approved { @cost - @disallowed } else { 0 }
 }
 
-// Its appeal's sequence, if it has one that's open.
-pub fn Claim.open_since(self) -> Int? {
+// The amount last allowed, which is the ruling's once its appeal has been decided.
+spec fn Claim.last_allowed(self) -> Int { @appeal?.ruling?.allowed else @allowed() }
+
+// What the claim and its appeal have paid together.
+spec fn Claim.total_payout(self) -> Int { @payout + (@appeal?.ruling?.payout else 0) }
+
+// Returns none unless it has an appeal that's open.
+pub fn Claim.open_appeal_sequence(self) -> Int? {
   if @appeal is some(appeal) and appeal.ruling is none { appeal.sequence } else { none }
 }
 
@@ -68,7 +74,7 @@ pub type Roof {
   pub readonly paid: Natural = 0,
 }
   claim @paid <= @terms.price
-  claim @paid == @claims.sum(one => one.payout + (one.appeal?.ruling?.payout else 0))
+  claim @paid == @claims.sum(one => one.total_payout())
 
   // Only an approved claim is paid, and never for more than the repair cost.
   claim every one in @claims {
@@ -82,15 +88,15 @@ pub type Roof {
   // An appeal follows a decision, and never allows less than that did, or more than the cost.
   claim every one in @claims {
     (one.appeal is none or one.status != :pending)
-      and one.allowed() <= (one.appeal?.ruling?.allowed else one.allowed()) <= one.cost
+      and one.allowed() <= one.last_allowed() <= one.cost
   }
 
   // A claim and its appeal together pay the rate on the amount last allowed. They pay less only if
   // nothing is left of the price, and never more than is covered.
   claim every one in @claims {
-    total = one.payout + (one.appeal?.ruling?.payout else 0)
-    due = (one.appeal?.ruling?.allowed else one.allowed()) * one.percent / 100
-    total <= due <= one.covered and (total == due or @paid == @terms.price)
+    due = one.last_allowed() * one.percent / 100
+    one.total_payout() <= due <= one.covered
+      and (one.total_payout() == due or @paid == @terms.price)
   }
 
 pub Roof is store.Row, Equal
@@ -98,6 +104,8 @@ pub Roof is store.Row, Equal
 pub fn Roof.new(take terms: Terms, owner: Str) -> Roof { Roof { terms, owner } }
 
 pub fn Roof.is_void(self) -> Bool { @transfers == 2 }
+
+// ## Transferring
 
 // R7.
 pub fn Roof.transfer(edit self, to: Str) {
@@ -109,6 +117,8 @@ pub fn Roof.transfer(edit self, to: Str) {
   @owner = to
   @transfers += 1
 }
+
+// ## Filing and deciding a claim
 
 spec fn Roof.owner_has_used(self, reference: Reference?) -> Bool {
   reference is not none
@@ -172,8 +182,7 @@ pub spec fn Roof.has_pending(self, number: Int) -> Bool {
   1 <= number <= @claims.size and @claims[number - 1].status == :pending
 }
 
-// Whether this is the sequence of one of its pending claims.
-pub spec fn Roof.has_waited_since(self, sequence: Int) -> Bool {
+pub spec fn Roof.has_pending_sequence(self, sequence: Int) -> Bool {
   any one in @claims { one.sequence == sequence and one.status == :pending }
 }
 
@@ -229,6 +238,8 @@ pub fn Roof.decide(edit self, number: Int, approve: Bool, allowed: Cents?, reaso
   @claims[number - 1].reason = reason
 }
 
+// ## Appeals
+
 pub spec fn Roof.takes_appeal(self, number: Int) -> Bool {
   1 <= number <= @claims.size
     and @claims[number - 1].status != :pending
@@ -250,9 +261,10 @@ pub fn Roof.appeal(edit self, number: Int, grounds: Remark, sequence: Int) {
   @claims[number - 1].appeal = Frozen.of(Appeal { sequence, grounds })
 }
 
-// Whether this is the sequence of one of its open appeals.
-pub spec fn Roof.has_appealed_since(self, sequence: Int) -> Bool {
-  any one in @claims { one.open_since() == sequence }
+pub spec fn Roof.has_open_appeal_sequence(self, sequence: Int) -> Bool {
+  any one in @claims {
+    one.appeal?.sequence == sequence and one.appeal?.ruling is none
+  }
 }
 
 pub spec fn Roof.takes_ruling(self, number: Int, allowed: Int) -> Bool {
@@ -291,6 +303,20 @@ pub fn Roof.decide_appeal(edit self, number: Int, allowed: Int, reason: Remark) 
   @paid += payout
 }
 
+// ## Correcting the date
+// A claim's rate is fixed once any of its cost has been allowed, since it has then been paid at
+// that rate, even if that came to 0. This one idea is written three times, so that a slip in one
+// is caught by the others: `has_fixed_rate` for the code, `is_approved_or_granted` for its claims,
+// and `is_rate_fixed` for the rules in state_rules.stet.
+
+fn Claim.has_fixed_rate(self) -> Bool {
+  claim result == @is_approved_or_granted()
+
+  // A claim that isn't approved was allowed 0, so a ruling that allows more than 0 is a grant.
+  @status == :approved or (@appeal?.ruling?.allowed else 0) > 0
+}
+
+// In R9's words, an appeal is granted if it allows more than the claim's own decision did.
 spec fn Claim.is_approved_or_granted(self) -> Bool {
   @status == :approved or (@appeal?.ruling is some(ruling) and ruling.allowed > @allowed())
 }
@@ -329,7 +355,7 @@ pub fn Roof.correct(edit self, installed: Date) {
 
   // No decision locks in a date unless it allowed some of a bill.
   claim if fails Refusal.decided {
-    any one in old @claims { (one.appeal?.ruling?.allowed else one.allowed()) > 0 }
+    any one in old @claims { one.last_allowed() > 0 }
   }
 
   if installed == @terms.installed { return }
@@ -344,11 +370,6 @@ pub fn Roof.correct(edit self, installed: Date) {
     one.percent = one.rate_from(installed)
     one.covered = coverage.share(one.cost, one.percent)
   }
-}
-
-// An approval or a granted appeal has been paid at the claim's rate, even if that came to 0.
-fn Claim.has_fixed_rate(self) -> Bool {
-  @status == :approved or (@appeal?.ruling?.allowed else 0) > 0
 }
 
 fn Claim.rate_from(self, installed: Date) -> Percent {

@@ -46,13 +46,14 @@ RoofIndexes is store.Indexes<Text, Roof> {
 
     // The pending list finds roofs by this one, so a wrong key would hide a claim from the desk.
     claim every sequence: Int {
-      @pending.has(sequence) == ((old @pending).has(sequence) or roof.has_waited_since(sequence))
+      @pending.has(sequence)
+        == ((old @pending).has(sequence) or roof.has_pending_sequence(sequence))
     }
 
     // The same goes for the list of appeals.
     claim every sequence: Int {
       @on_appeal.has(sequence)
-        == ((old @on_appeal).has(sequence) or roof.has_appealed_since(sequence))
+        == ((old @on_appeal).has(sequence) or roof.has_open_appeal_sequence(sequence))
     }
 
     @installer.add(roof.terms.installer)
@@ -68,11 +69,11 @@ RoofIndexes is store.Indexes<Text, Roof> {
       invariant every sequence: Int {
         @on_appeal.has(sequence)
           == ((old @on_appeal).has(sequence)
-            or any i in 0..done { roof.claims[i].open_since() == sequence })
+            or any i in 0..done { roof.claims[i].open_appeal_sequence() == sequence })
       }
 
       if one.status == :pending { @pending.add(one.sequence) }
-      if one.open_since() is some(sequence) { @on_appeal.add(sequence) }
+      if one.open_appeal_sequence() is some(sequence) { @on_appeal.add(sequence) }
     }
   }
 }
@@ -349,13 +350,13 @@ pub fn State.open_appeals(self, after: Int? = none) -> List<Waiting> {
     invariant every one in found { @is_on_appeal(one, after) }
 
     for index, filed in roof.claims {
-      if not comes_after(filed.open_since() else continue, after) { continue }
+      if not comes_after(filed.open_appeal_sequence() else continue, after) { continue }
       found.push(Waiting { serial, number: index + 1, filed })
     }
   }
 
   found.sort_by_int(
-    waiting => waiting.filed.open_since() else panic("only open appeals were found")
+    waiting => waiting.filed.open_appeal_sequence() else panic("only open appeals were found")
   )
   found.truncate(max_listed)
   found

@@ -137,7 +137,7 @@ fn rate_rules(before: State, after: State, edit tx: Tx) {
   rate_stays = all_edits(before, after, (was, now) => {
     every i in 0..min(was.claims.size, now.claims.size) {
       has_same_rate(was.claims[i], now.claims[i])
-        or (is_correction(was, now) and last_allowed(was.claims[i]) == 0)
+        or (is_correction(was, now) and not is_rate_fixed(was.claims[i]))
     }
   })
 
@@ -196,6 +196,10 @@ fn has_same_rate(was: Claim, now: Claim) -> Bool {
 fn is_same_but_for_rate(was: Claim, now: Claim) -> Bool {
   now == Claim { ..was, percent: now.percent, covered: now.covered }
 }
+
+// The rules' own version of `Claim.has_fixed_rate`. An approval allows at least a cent, and so does
+// a granted appeal, while a denial and its dismissed appeal allow 0.
+fn is_rate_fixed(filed: Claim) -> Bool { last_allowed(filed) != 0 }
 
 fn last_allowed(filed: Claim) -> Int { filed.appeal?.ruling?.allowed else filed.allowed() }
 
