@@ -8,7 +8,7 @@ import ./people { is_desk }
 import ./refusal { Refusal }
 import ./replies { ClaimReply, InstallerReply, QueueReply, RoofReply }
 import ./roof { Claim, Roof, Terms }
-import ./state { State, Waiting, database }
+import ./state { Queue, State, Waiting, database }
 
 type Caller = SignedIn<Text>
 
@@ -182,7 +182,7 @@ fn list_pending(caller: Caller, request: Request) -> QueueReply {
   claim if succeeds { caller.id == "desk" }
 
   if not is_desk(caller.id) { fail Refusal.forbidden.to_error() }
-  queue_reply(database.read(request, state => state.pending()))
+  queue_reply(database.read(request, state => state.page(:pending)))
 }
 
 fn list_pending_after(caller: Caller, request: Request, serial: Str, number: Str) -> QueueReply {
@@ -190,14 +190,14 @@ fn list_pending_after(caller: Caller, request: Request, serial: Str, number: Str
 
   last = last_seen(request, serial, number)
   if not is_desk(caller.id) { fail Refusal.forbidden.to_error() }
-  queue_reply(database.read(request, state => state.pending(after: last.sequence)))
+  queue_reply(database.read(request, state => state.page(:pending, after: last.sequence)))
 }
 
 fn list_appeals(caller: Caller, request: Request) -> QueueReply {
   claim if succeeds { caller.id == "desk" }
 
   if not is_desk(caller.id) { fail Refusal.forbidden.to_error() }
-  queue_reply(database.read(request, state => state.open_appeals()))
+  queue_reply(database.read(request, state => state.page(:appeals)))
 }
 
 fn list_appeals_after(caller: Caller, request: Request, serial: Str, number: Str) -> QueueReply {
@@ -205,8 +205,8 @@ fn list_appeals_after(caller: Caller, request: Request, serial: Str, number: Str
 
   last = last_seen(request, serial, number)
   if not is_desk(caller.id) { fail Refusal.forbidden.to_error() }
-  sequence = last.appeal?.sequence else fail Refusal.no_appeal.to_error()
-  queue_reply(database.read(request, state => state.open_appeals(after: sequence)))
+  sequence = Queue.appeals.sequence_of(last) else fail Refusal.no_appeal.to_error()
+  queue_reply(database.read(request, state => state.page(:appeals, after: sequence)))
 }
 
 // Returns the claim that a later page starts after. Its sequence never changes, nor its appeal's,

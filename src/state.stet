@@ -1,5 +1,6 @@
-// The stored data and its caps. state_rules.stet has the rules that every change has to follow.
-part state_rules
+// The stored data and its caps. state_lists.stet has the desk's two lists, and state_rules.stet the
+// rules that every change has to follow.
+part state_lists, state_rules
 
 import time { Date }
 import server/saved_state { Tx }
@@ -12,7 +13,6 @@ const max_installers = 1_000
 const max_roofs = 100_000
 const max_registered_by_one = 10_000
 const max_owned_by_one = 10_000
-const max_listed = 100
 
 pub data Certificate {}
 
@@ -245,48 +245,6 @@ pub fn State.decide(
   roof.numbered(number)
 }
 
-pub data Waiting { serial: Text, number: Int, filed: Claim }
-
-spec fn State.is_waiting(self, one: Waiting, after: Int?) -> Bool {
-  one.filed.status == :pending
-    and (after is none or one.filed.sequence > (after else 0))
-    and @has_claim(one.serial, one.number, one.filed)
-}
-
-// Returns the roofs that have one of the first 100 keys after `after` in this index, once each.
-inline fn State.roofs_on_page(
-  self,
-  by: pure fn(RoofIndexes) -> store.Index<Int>,
-  after: Int?,
-) -> Map<Text, Roof> {
-  @roofs.all_by(by).after(after).limit(max_listed).to_map()
-}
-
-fn comes_after(sequence: Int, after: Int?) -> Bool {
-  if after is some(last) { sequence > last } else { true }
-}
-
-// Returns the earliest pending claims, earliest first. A later page starts `after` a sequence.
-pub fn State.pending(self, after: Int? = none) -> List<Waiting> {
-  claim result.size <= 100
-  claim every one in result { @is_waiting(one, after) }
-  claim every i in 1..result.size { result[i - 1].filed.sequence <= result[i].filed.sequence }
-
-  var found = List<Waiting>()
-  for serial, roof in @roofs_on_page(it => it.pending, after) {
-    invariant every one in found { @is_waiting(one, after) }
-
-    for index, filed in roof.claims {
-      if filed.status != :pending or not comes_after(filed.sequence, after) { continue }
-      found.push(Waiting { serial, number: index + 1, filed })
-    }
-  }
-
-  found.sort_by_int(waiting => waiting.filed.sequence)
-  found.truncate(max_listed)
-  found
-}
-
 // ## Appeals
 
 // Returns the claim as it is afterward.
@@ -325,39 +283,4 @@ pub fn State.decide_appeal(
   roof.decide_appeal(number, allowed, reason)
   @roofs.put(serial, roof)
   roof.numbered(number)
-}
-
-spec fn State.is_on_appeal(self, one: Waiting, after: Int?) -> Bool {
-  one.filed.appeal is some(appeal)
-    and appeal.ruling is none
-    and (after is none or appeal.sequence > (after else 0))
-    and @has_claim(one.serial, one.number, one.filed)
-}
-
-// Returns the claims with the earliest open appeals, earliest first. It finds them as `pending`
-// does.
-pub fn State.open_appeals(self, after: Int? = none) -> List<Waiting> {
-  claim result.size <= 100
-  claim every one in result { @is_on_appeal(one, after) }
-  claim every i in 1..result.size {
-    result[i - 1].filed.appeal is some(earlier)
-      and result[i].filed.appeal is some(later)
-      and earlier.sequence <= later.sequence
-  }
-
-  var found = List<Waiting>()
-  for serial, roof in @roofs_on_page(it => it.on_appeal, after) {
-    invariant every one in found { @is_on_appeal(one, after) }
-
-    for index, filed in roof.claims {
-      if not comes_after(filed.open_appeal_sequence() else continue, after) { continue }
-      found.push(Waiting { serial, number: index + 1, filed })
-    }
-  }
-
-  found.sort_by_int(
-    waiting => waiting.filed.open_appeal_sequence() else panic("only open appeals were found")
-  )
-  found.truncate(max_listed)
-  found
 }

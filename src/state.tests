@@ -139,7 +139,7 @@ test "the pending list is the start of a plain queue" (roofs: RoofCount, seed: u
     }
   }
 
-  expect state.pending().map(one => (copy one.serial, one.number)) == queue.first_items(100)
+  expect state.page(:pending).map(one => (copy one.serial, one.number)) == queue.first_items(100)
 }
 
 test "the pending list stops at 100 claims, and moves up as they're decided" {
@@ -149,15 +149,15 @@ test "the pending list stops at 100 claims, and moves up as they're decided" {
     _ = state.file("R-{i}", new_year, 1)
   }
 
-  expect state.pending().map(one => copy one.serial) == List.filled_by(100, i => "R-{101 - i}")
+  expect state.page(:pending).map(one => copy one.serial) == List.filled_by(100, i => "R-{101 - i}")
   _ = state.decide("R-101", 1, approve: false)
-  expect state.pending().map(one => copy one.serial) == List.filled_by(100, i => "R-{100 - i}")
+  expect state.page(:pending).map(one => copy one.serial) == List.filled_by(100, i => "R-{100 - i}")
 }
 
 // ## The list of appeals
 
 fn listed_appeals(state: State) -> List<(Text, Int)> {
-  state.open_appeals().map(one => (copy one.serial, one.number))
+  state.page(:appeals).map(one => (copy one.serial, one.number))
 }
 
 // Registers a roof for Bob, with this many denied claims.
