@@ -1,5 +1,6 @@
 // The routes. Each handler makes its checks in the order of the spec's failures, and one that
 // writes makes them inside its change, so that no other caller can come between.
+import error
 import server/http { Body, Request, Response, SignedIn }
 import server/rules
 import server/verbs { Verbs }
@@ -8,7 +9,7 @@ import ./people { is_desk }
 import ./refusal { Refusal }
 import ./replies { ClaimReply, InstallerReply, QueueReply, RoofReply }
 import ./roof { Claim, Roof, Terms }
-import ./state { Queue, State, Waiting, database }
+import ./state { Queue, State, database }
 
 type Caller = SignedIn<Text>
 
@@ -39,6 +40,11 @@ inline fn change(
   database.write(request, rules.caller(caller).ignore_idempotency_key(), (state, tx) => {
     action(edit state, tx.user_id) catch refusal { fail refusal.to_error() }
   })
+}
+
+// Takes the steps of a route that only reads. As in `change`, a refusal becomes the reply.
+inline fn reading<T>(action: fn() -> T fails Refusal | error.Error) -> T {
+  action() catch Refusal(refusal) { fail refusal.to_error() }
 }
 
 fn set_certified(caller: Caller, request: Request, name: http.WithSlashes, body: Body) -> Response {
@@ -72,13 +78,10 @@ fn show_roof(caller: Caller, request: Request, serial: Str) -> RoofReply {
     caller.id == "desk" or caller.id == result.installer or caller.id == result.owner
   }
 
-  replies.roof_for(
-    caller.id,
-    serial,
-    database.read(request, state => state.roof(serial)),
-  ) catch Refusal(refusal) {
-    fail refusal.to_error()
-  }
+  reading(() => {
+    roof = database.read(request, state => state.roof(serial))
+    replies.roof_for(caller.id, serial, roof)
+  })
 }
 
 fn correct_date(caller: Caller, request: Request, serial: Str, body: Body) -> Response {
@@ -109,14 +112,10 @@ fn file_claim(caller: Caller, request: Request, serial: Str, body: Body) -> Resp
 }
 
 fn show_claim(caller: Caller, request: Request, serial: Str, number: Str) -> ClaimReply {
-  replies.claim_for(
-    caller.id,
-    serial,
-    database.read(request, state => state.roof(serial)),
-    claim_number(number),
-  ) catch Refusal(refusal) {
-    fail refusal.to_error()
-  }
+  reading(() => {
+    roof = database.read(request, state => state.roof(serial))
+    replies.claim_for(caller.id, serial, roof, claim_number(number))
+  })
 }
 
 fn decide_claim(
@@ -181,45 +180,46 @@ fn claim_number(segment: Str) -> Int {
 fn list_pending(caller: Caller, request: Request) -> QueueReply {
   claim if succeeds { caller.id == "desk" }
 
-  if not is_desk(caller.id) { fail Refusal.forbidden.to_error() }
-  queue_reply(database.read(request, state => state.page(:pending)))
+  show_page(caller, request, :pending)
 }
 
 fn list_pending_after(caller: Caller, request: Request, serial: Str, number: Str) -> QueueReply {
   claim if succeeds { caller.id == "desk" }
 
-  last = last_seen(request, serial, number)
-  if not is_desk(caller.id) { fail Refusal.forbidden.to_error() }
-  queue_reply(database.read(request, state => state.page(:pending, after: last.sequence)))
+  show_page(caller, request, :pending, last_seen(request, serial, number))
 }
 
 fn list_appeals(caller: Caller, request: Request) -> QueueReply {
   claim if succeeds { caller.id == "desk" }
 
-  if not is_desk(caller.id) { fail Refusal.forbidden.to_error() }
-  queue_reply(database.read(request, state => state.page(:appeals)))
+  show_page(caller, request, :appeals)
 }
 
 fn list_appeals_after(caller: Caller, request: Request, serial: Str, number: Str) -> QueueReply {
   claim if succeeds { caller.id == "desk" }
 
-  last = last_seen(request, serial, number)
-  if not is_desk(caller.id) { fail Refusal.forbidden.to_error() }
-  sequence = Queue.appeals.sequence_of(last) else fail Refusal.no_appeal.to_error()
-  queue_reply(database.read(request, state => state.page(:appeals, after: sequence)))
+  show_page(caller, request, :appeals, last_seen(request, serial, number))
 }
 
 // Returns the claim that a later page starts after. Its sequence never changes, nor its appeal's,
 // so the page itself can be read separately.
 fn last_seen(request: Request, serial: Str, number: Str) -> Claim {
-  database.read(
-    request,
-    state => copy state.roof(serial).numbered(claim_number(number)),
-  ) catch Refusal(refusal) {
-    fail refusal.to_error()
-  }
+  reading(() => {
+    database.read(request, state => copy state.roof(serial).numbered(claim_number(number)))
+  })
 }
 
-fn queue_reply(page: [Waiting]) -> QueueReply {
-  QueueReply { claims: page.map(one => ClaimReply(one.serial, one.number, one.filed)) }
+// Returns the queue's first page, or the one after the claim `last`.
+fn show_page(caller: Caller, request: Request, queue: Queue, last: Claim? = none) -> QueueReply {
+  reading(() => {
+    if not is_desk(caller.id) { fail Refusal.forbidden }
+    after = if last is some(one) {
+      some(queue.sequence_of(one) else fail Refusal.no_appeal)
+    } else {
+      none
+    }
+
+    page = database.read(request, state => state.page(queue, after))
+    QueueReply { claims: page.map(one => ClaimReply(one.serial, one.number, one.filed)) }
+  })
 }
