@@ -3,9 +3,9 @@ import concurrency_check { Call, Timing }
 import json
 import random { Rng }
 import tasks
-import server/scenarios { Reply, power_loss, start }
+import server/scenarios { Reply }
 import ./model { Action, Answer, Decision, Flaw, Model, PlainClaim, Request, Stray, date_text }
-import ./scenes { client, restart_with_people, with_server }
+import ./scenes { client, lose_power_and_restart, restart_with_people, with_server }
 
 with scenarios
 
@@ -179,8 +179,7 @@ test "the server agrees with the model, through refusals and power failures" (se
     var model = Model {}, rng = random.new(seed)
     for _ in 0..3 {
       for _ in 0..40 { expect_same_answer(edit model, draw(edit rng, model)) }
-      power_loss()
-      start([])
+      lose_power_and_restart()
       for request in inspection() { expect_same_answer(edit model, request) }
     }
   })

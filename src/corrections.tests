@@ -1,12 +1,11 @@
 // The replies of the route that corrects a roof's date, and the order of its refusals.
-import server/scenarios { Reply }
+import server/scenarios
 import ./scenes {
-  add_roof, appeal, client, correct, decide, decide_appeal, file, outcome, transfer, with_server,
+  add_roof, appeal, client, correct, decide, decide_appeal, file, outcome, shown, transfer,
+  with_server,
 }
 
 with scenarios
-
-fn shown(serial: Str) -> Reply { client("desk").get("/roofs/{serial}") }
 
 test "a pending claim is rated afresh at each correction, earlier or later, and even to 0" {
   with_server(() => {

@@ -1,9 +1,10 @@
 // The later pages of the desk's two lists, and the order of their refusals.
 import json { Json }
 import random { Rng }
-import server/scenarios { power_loss, start }
+import server/scenarios
 import ./scenes {
-  add_roof, appeal, client, decide, decide_appeal, file, outcome, transfer, with_server,
+  add_roof, appeal, client, decide, decide_appeal, file, lose_power_and_restart, outcome, transfer,
+  with_server,
 }
 
 with scenarios
@@ -138,10 +139,7 @@ test "paging reaches all that's still waiting, once each and in order, as others
         queue.decide_at(rng.below(queue.waiting.size), rng.below(2) == 0)
       }
 
-      if rng.below(3) == 0 {
-        power_loss()
-        start([])
-      }
+      if rng.below(3) == 0 { lose_power_and_restart() }
     }
 
     expect seen.filter(one => queue.waiting.has(one)) == queue.waiting

@@ -1,14 +1,12 @@
 // P3 and P4: what holds when callers act at once, and when the machine fails.
 import tasks
-import server/scenarios { Reply, kill, power_loss, start }
+import server/scenarios { Reply }
 import ./scenes {
-  add_roof, appeal, certify, client, correct, decide, decide_appeal, file, outcome, roof_body,
-  transfer, with_server,
+  add_roof, appeal, certify, client, correct, crash_and_restart, decide, decide_appeal, file,
+  lose_power_and_restart, outcome, roof_body, shown, transfer, with_server,
 }
 
 with scenarios
-
-fn shown(serial: Str) -> Reply { client("desk").get("/roofs/{serial}") }
 
 fn sum_of_payouts(roof: Reply) -> Int {
   List
@@ -237,8 +235,7 @@ test "every kind of change survives a kill or a power failure" {
     _ = decide("R-1", 2, false)
     last = transfer("bob", "R-1", "cat")
 
-    if each(true, false) { kill() } else { power_loss() }
-    start([])
+    crash_and_restart()
     expect shown("R-1").body == last.body
     expect outcome(client("ann").post("/roofs", roof_body("R-2"))) == "403 forbidden"
     expect outcome(client("cat").post("/roofs", roof_body("R-2"))) == "201"
@@ -266,8 +263,7 @@ test "whatever fails, an acknowledged change is kept, and a retried approval pay
 
     is_pending = roof.text_at("claims.0.status") == "pending"
     expect outcome(decide("R-1", 1, true)) == if is_pending { "200" } else { "409 decided" }
-    power_loss()
-    start([])
+    lose_power_and_restart()
     expect shown("R-1").int_at("paid") == 300 and sum_of_payouts(shown("R-1")) == 300
   })
 }
@@ -280,8 +276,7 @@ test "whatever fails, an acknowledged registration or change of certification is
       (client("ann").post("/roofs", roof_body("R-1")), certify("ann", false), certify("cat", true))
     })
 
-    power_loss()
-    start([])
+    lose_power_and_restart()
     if added.end is :status(201) { expect shown("R-1").body == added.body }
     if removed.end is :status(200) {
       expect outcome(client("ann").post("/roofs", roof_body("R-2"))) == "403 forbidden"
@@ -305,8 +300,7 @@ test "whatever fails, a claim refused as full isn't kept, and one reported as de
       )
     )
 
-    if each(true, false) { kill() } else { power_loss() }
-    start([])
+    crash_and_restart()
     roof = shown("R-1")
     if filed.end is :status(507) { expect roof.int_at("claims.size") == 1 }
     if decisions.any(reply => reply.end is :status(409)) {
@@ -321,8 +315,7 @@ test "whatever fails, a claim that's resent with its reference is filed exactly 
     add_roof("R-1")
     replies = simulate(() => tasks.map_index(2, _ => file("bob", "R-1", 5, reference: "INV-7")))
 
-    if each(true, false) { kill() } else { power_loss() }
-    start([])
+    crash_and_restart()
     is_filed = shown("R-1").int_at("claims.size") > 0
 
     // A caller stops resending at either of these, so the claim has to be there.
@@ -341,8 +334,7 @@ test "whatever fails, an acknowledged appeal or decision on one is kept, and a r
     _ = appeal("bob", "R-1", 2)
     (appealed, ruled) = simulate(() => (appeal("bob", "R-1", 1), decide_appeal("R-1", 2, 400)))
 
-    power_loss()
-    start([])
+    lose_power_and_restart()
     roof = shown("R-1")
     if appealed.end is :status(201) { expect roof.json_at("claims.0") == appealed.body }
     if ruled.end is :status(200) { expect roof.json_at("claims.1") == ruled.body }
@@ -360,8 +352,7 @@ test "the order of appealing goes on from where it was before a restart" {
     add_roof("R-1")
     for _ in 0..2 { add_partial_approval() }
     first = appeal("bob", "R-1", 2)
-    if each(true, false) { kill() } else { power_loss() }
-    start([])
+    crash_and_restart()
     second = appeal("bob", "R-1", 1)
     expect client("desk").get("/appeals").json_at("claims") == "[{first.body},{second.body}]"
   })
@@ -379,8 +370,7 @@ test "whatever fails, a correction is kept whole or not at all, and kept if it w
       .replace(`"percent":100,"covered":100`, `"percent":90,"covered":90`)
     replies = simulate(() => tasks.map_index(2, _ => correct("R-1", "2018-01-01")))
 
-    if each(true, false) { kill() } else { power_loss() }
-    start([])
+    crash_and_restart()
     kept = shown("R-1").body
     expect kept == after or (kept == before and not replies.any(reply => reply.end is :status(200)))
     expect correct("R-1", "2018-01-01").body == after

@@ -1,7 +1,7 @@
 // Each route's replies, and the order of its refusals.
 import server/scenarios
 import ./scenes {
-  add_roof, certify, client, decide, file, outcome, restart_with_people, roof_body, transfer,
+  add_roof, certify, client, decide, file, outcome, restart_with_people, roof_body, shown, transfer,
   with_people, with_server,
 }
 
@@ -295,11 +295,11 @@ test "a claim is shown to the desk, the roof's installer and owner, and its clai
 }
 
 fn expect_viewers(number: Int, viewers: Str) {
-  shown = client("desk").get("/roofs/R-1").json_at("claims.{number - 1}")
+  wanted = shown("R-1").json_at("claims.{number - 1}")
   for name in "desk ann bob cat dan eve".words() {
     reply = client(name).get("/roofs/R-1/claims/{number}")
     if viewers.contains(name) {
-      expect reply.status() == 200 and reply.body == shown
+      expect reply.status() == 200 and reply.body == wanted
     } else {
       expect outcome(reply) == "403 forbidden"
     }

@@ -11,6 +11,21 @@ pub fn with_people(names: List<Text>, scene: fn()) {
 
 pub fn restart_with_people(names: List<Text>) { scenarios.start([tokens_setting(names)]) }
 
+pub fn kill_and_restart() {
+  scenarios.kill()
+  scenarios.start([])
+}
+
+pub fn lose_power_and_restart() {
+  scenarios.power_loss()
+  scenarios.start([])
+}
+
+// The test that calls this runs once with a kill, and once with a power failure.
+pub fn crash_and_restart() {
+  if each(true, false) { kill_and_restart() } else { lose_power_and_restart() }
+}
+
 fn tokens_setting(names: List<Text>) -> Text {
   pairs = names.map(name => "{name}:{token_of(name)}")
   "TOKENS={pairs.join(",")}"
@@ -49,6 +64,9 @@ pub fn add_roof(serial: Str) {
   expect certify("ann", true).status() == 200
   expect client("ann").post("/roofs", roof_body(serial)).status() == 201
 }
+
+// Returns the roof as the desk sees it.
+pub fn shown(serial: Str) -> Reply { client("desk").get("/roofs/{serial}") }
 
 pub fn correct(serial: Str, installed: Str, caller: Str = "desk") -> Reply {
   body = json.object().put("installed", installed).finish()
