@@ -34,6 +34,8 @@ test "the owner's examples" {
     a_date_is_corrected()
     the_desk_pages_on()
     a_denied_claim_is_rated_afresh()
+    a_grant_fixes_the_rate()
+    old_claims_stay_closed()
   })
 }
 
@@ -325,4 +327,55 @@ fn a_denied_claim_is_rated_afresh() {
     200,
     `{"installed":"2021-05-10","paid":0,"claims":[{"number":1,"percent":80,"covered":480000,"status":"denied","allowed":0,"reason":"Out of warranty","payout":0,"appeal":null}]}`,
   )
+}
+
+fn a_grant_fixes_the_rate() {
+  // Bob appeals that denial, which the desk finds after his appeal on R-2.
+  expect_reply(
+    client("bob").post("/roofs/R-4/claims/1/appeal", `{"grounds":"The roof was four years old"}`),
+    201,
+    `{"number":1,"percent":80,"status":"denied","appeal":{"grounds":"The roof was four years old","status":"open","allowed":null,"reason":null,"payout":0}}`,
+  )
+
+  expect_reply(
+    client("desk").get("/appeals/after/R-2/1"),
+    200,
+    `{"claims":[{"serial":"R-4","number":1,"claimant":"bob","status":"denied"}]}`,
+  )
+
+  expect_reply(client("desk").get("/appeals/after/R-2/2"), 409, `{"error":"no_appeal"}`)
+
+  // The grant pays at the new rate, and the date can then only move as far as keeps that rate.
+  expect_reply(
+    client("desk").post(
+      "/roofs/R-4/claims/1/appeal/decision",
+      `{"allowed":450001,"reason":"The date was mistyped"}`,
+    ),
+    200,
+    `{"number":1,"percent":80,"covered":480000,"status":"denied","allowed":0,"payout":0,"appeal":{"grounds":"The roof was four years old","status":"granted","allowed":450001,"reason":"The date was mistyped","payout":360000}}`,
+  )
+
+  expect_reply(
+    client("desk").put("/roofs/R-4/installed", `{"installed":"2021-05-09"}`),
+    409,
+    `{"error":"decided"}`,
+  )
+
+  expect_reply(
+    client("desk").put("/roofs/R-4/installed", `{"installed":"2022-05-09"}`),
+    200,
+    `{"installed":"2022-05-09","paid":360000,"claims":[{"number":1,"percent":80,"covered":480000,"status":"denied","appeal":{"grounds":"The roof was four years old","status":"granted","allowed":450001,"reason":"The date was mistyped","payout":360000}}]}`,
+  )
+}
+
+fn old_claims_stay_closed() {
+  // Cat's claim on R-1 was allowed in full, though the price cut its payout.
+  expect_reply(
+    client("cat").post("/roofs/R-1/claims/2/appeal", `{"grounds":"The price cut my payout"}`),
+    409,
+    `{"error":"in_full"}`,
+  )
+
+  // Bob has sold R-2, so he can't see her claim on it.
+  expect_reply(client("bob").get("/roofs/R-2/claims/3"), 403, `{"error":"forbidden"}`)
 }
