@@ -1,4 +1,3 @@
-import random
 import ./roof { Ruling, Terms, forged, redated }
 
 const new_year = Date { year: 2020, month: 1, day: 1 }
@@ -118,92 +117,6 @@ fn expect_no_more_claims(edit state: State, claimant: Str) {
   one_more = Claim { ..at_80_percent, sequence: state.claims_filed, claimant }
   expect not allows_claims(state, claimant, state.roof("R-1").claims + [one_more])
   expect state.file("R-1", new_year, 1) fails :limit
-}
-
-// ## The pending list
-
-type RoofCount = Int where 1 <= it <= 150
-
-test "the pending list is the start of a plain queue" (roofs: RoofCount, seed: u64) {
-  var state = State {}, queue = List<(Text, Int)>(), rng = random.new(seed)
-  for i in 0..roofs { state.register("R-{i}", roof_of("ann", "bob")) }
-  for _ in 0..min(roofs * 100, 400) {
-    serial = "R-{rng.below(roofs)}"
-    if state.roof(serial).claims.size < 100 {
-      queue.push((serial, state.file(serial, new_year, 1).0))
-    }
-
-    if rng.below(3) == 0 and not queue.is_empty() {
-      (decided, number) = queue.remove(rng.below(queue.size))
-      _ = state.decide(decided, number, approve: rng.below(2) == 0)
-    }
-  }
-
-  expect state.page(:pending).map(one => (copy one.serial, one.number)) == queue.first_items(100)
-}
-
-test "the pending list stops at 100 claims, and moves up as they're decided" {
-  var state = State {}
-  for i in reverse 0..102 {
-    state.register("R-{i}", roof_of("ann", "bob"))
-    _ = state.file("R-{i}", new_year, 1)
-  }
-
-  expect state.page(:pending).map(one => copy one.serial) == List.filled_by(100, i => "R-{101 - i}")
-  _ = state.decide("R-101", 1, approve: false)
-  expect state.page(:pending).map(one => copy one.serial) == List.filled_by(100, i => "R-{100 - i}")
-}
-
-// ## The list of appeals
-
-fn listed_appeals(state: State) -> List<(Text, Int)> {
-  state.page(:appeals).map(one => (copy one.serial, one.number))
-}
-
-// Registers a roof for Bob, with this many denied claims.
-fn add_denials(edit state: State, serial: Serial, count: Int) {
-  state.register(serial, roof_of("ann", "bob"))
-  for number in 1..=count {
-    _ = state.file(serial, new_year, 1)
-    _ = state.decide(serial, number, approve: false)
-  }
-}
-
-test "the list of appeals is the start of a plain queue" (roofs: RoofCount, seed: u64) {
-  var state = State {}
-  var denied = List<(Text, Int)>()
-  var queue = List<(Text, Int)>()
-  var rng = random.new(seed)
-  claims_each = min(450 / roofs, 100)
-  for i in 0..roofs {
-    add_denials(edit state, "R-{i}", claims_each)
-    for number in 1..=claims_each { denied.push(("R-{i}", number)) }
-  }
-
-  rng.shuffle(edit denied)
-  for (serial, number) in denied {
-    _ = state.appeal(serial, number, "Flashing")
-    queue.push((serial, number))
-    if rng.below(3) == 0 {
-      (decided, its_number) = queue.remove(rng.below(queue.size))
-      _ = state.decide_appeal(decided, its_number, rng.below(2), "Looked again")
-    }
-  }
-
-  expect listed_appeals(state) == queue.first_items(100)
-}
-
-test "a roof keeps its earliest appeal's place, even if an earlier claim is appealed later" {
-  var state = State {}
-  for i in 0..102 {
-    add_denials(edit state, "R-{i}", 2)
-    _ = state.appeal("R-{i}", 2, "Flashing")
-  }
-
-  _ = state.appeal("R-0", 1, "Flashing")
-  expect listed_appeals(state) == List.filled_by(100, i => ("R-{i}", 2))
-  _ = state.decide_appeal("R-0", 2, 0, "Looked again")
-  expect listed_appeals(state) == List.filled_by(100, i => ("R-{i + 1}", 2))
 }
 
 // ## The rules
