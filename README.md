@@ -234,4 +234,4 @@ and read the body.
   `malformed` (src/routes.tests, src/against_model.tests).
 - That the server starts with just the names that can be certified. src/main.tests tries short names
   made of dots, slashes and other pieces that have a meaning in a path.
-- That each rule on saved data refuses a bad change (src/state.tests).
+- That each rule on saved data refuses a bad change (src/state_rules.tests, src/state.tests).
