@@ -213,7 +213,7 @@ and read the body.
   checks that, and has to be run by hand.
 - That a claim's decision refuses unknown fields, and that every other body ignores them
   (src/against_model.tests).
-- That data from before appeals opens, and can be appealed and corrected (test/open_old_data.py), and
+- That data from before appeals opens, and can be appealed and corrected (test/open_data_before_appeals.py), and
   that older approvals and grants at 0% stay as they are (test/open_approvals_at_0.py).
 - That exactly one caller wins a race for the last place under a cap, and the rest get `limit`.
   test/race_for_the_caps.py tries four caps on the built program. The cap of 100,000 roofs is raced

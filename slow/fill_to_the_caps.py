@@ -16,7 +16,7 @@ from contextlib import contextmanager
 from multiprocessing import Pool
 
 sys.path.insert(0, os.path.join(os.path.dirname(os.path.abspath(__file__)), "..", "test", "lib"))
-from desk import LIMIT, Client, race_for_last_place, roof, start
+from desk import LIMIT, Client, Server, race_for_last_place, roof
 
 NAMES = ["desk"] + [f"user-{i}" for i in range(1_001)]
 WORKERS = 16
@@ -92,7 +92,7 @@ def timed(what):
 
 
 def print_memory(server):
-    with open(f"/proc/{server.pid}/status") as status:
+    with open(f"/proc/{server.process.pid}/status") as status:
         print(next(line for line in status if line.startswith("VmHWM")), end="")
 
 
@@ -129,8 +129,7 @@ def hear_appeals(indexes):
 
 
 def main(full_roofs, folder):
-    server = start(NAMES, folder)
-    try:
+    with Server(NAMES, folder) as server:
         fill(full_roofs)
         with timed("the pending list"):
             pending = Client().must("desk", "GET", "/pending")
@@ -140,9 +139,8 @@ def main(full_roofs, folder):
         print_memory(server)
 
         server.kill()
-        server.wait()
         with timed("a restart"):
-            server = start(NAMES, folder)
+            server.start()
         assert Client().must("desk", "GET", "/pending") == pending
         assert Client().call("user-10", "POST", "/roofs", roof("late", "user-10")) == LIMIT
         with timed("a decision"):
@@ -152,9 +150,6 @@ def main(full_roofs, folder):
 
         hear_appeals(range(1, min(full_roofs, 101)))
         print_memory(server)
-    finally:
-        server.kill()
-        server.wait()
 
 
 if __name__ == "__main__":

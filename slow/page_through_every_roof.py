@@ -9,7 +9,7 @@ import tempfile
 import time
 
 sys.path.insert(0, os.path.join(os.path.dirname(os.path.abspath(__file__)), "..", "test", "lib"))
-from desk import Client, roof, send_all, start
+from desk import Client, Server, roof, send_all
 
 # Each holder registers and owns 10,000 roofs.
 HOLDERS = [f"user-{i}" for i in range(10)]
@@ -34,8 +34,7 @@ def page_through(first_page):
 
 
 def main(folder):
-    server = start(["desk"] + HOLDERS, folder)
-    try:
+    with Server(["desk"] + HOLDERS, folder):
         send_all([("desk", "PUT", f"/installers/{name}", {"certified": True}) for name in HOLDERS])
         send_all([(holder, "POST", "/roofs", roof(serial, holder)) for serial, holder in ROOFS])
 
@@ -47,9 +46,6 @@ def main(folder):
         send_all([("desk", "POST", f"{path}/decision", {"approve": False}) for path, _ in claims])
         send_all([(holder, "POST", f"{path}/appeal", {"grounds": "Hail"}) for path, holder in claims])
         page_through("/appeals")
-    finally:
-        server.kill()
-        server.wait()
 
 
 if __name__ == "__main__":

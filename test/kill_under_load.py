@@ -7,7 +7,7 @@ import threading
 from concurrent.futures import ThreadPoolExecutor
 
 sys.path.insert(0, os.path.join(os.path.dirname(os.path.abspath(__file__)), "lib"))
-from desk import Client, roof, start
+from desk import Client, Server, roof
 
 NAMES = ["desk", "ann", "bob"]
 SERIALS = [f"R-{i}" for i in range(5)]
@@ -49,8 +49,7 @@ def checked_roofs():
     return roofs.values()
 
 
-server = start(NAMES, ".")
-try:
+with Server(NAMES) as server:
     client = Client()
     client.must("desk", "PUT", "/installers/ann", {"certified": True})
     for serial in SERIALS:
@@ -62,18 +61,15 @@ try:
         desks = [pool.submit(approve_until_killed) for _ in range(8)]
         assert enough_to_kill.wait(60)
         server.kill()
-        server.wait()
         for desk in desks:
             desk.result()
 
-        server = start(NAMES, ".")
+        server.start()
         checked_roofs()
         for desk in [pool.submit(approve_all) for _ in range(8)]:
             desk.result()
 
     assert all(shown["paid"] == PRICE for shown in checked_roofs())
     assert Client().must("desk", "GET", "/pending") == {"claims": []}
-    server.terminate()
-    assert server.wait(30) == 0
-finally:
-    server.kill()
+    server.process.terminate()
+    assert server.process.wait(30) == 0

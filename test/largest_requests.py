@@ -5,7 +5,7 @@ import os
 import sys
 
 sys.path.insert(0, os.path.join(os.path.dirname(os.path.abspath(__file__)), "lib"))
-from desk import Client, roof, start
+from desk import Client, Server, roof
 
 MAX_BODY = 16_384
 SERIAL = "S" * 40
@@ -31,8 +31,7 @@ def send_largest(caller, method, path, fields, fill=padded):
     return Client().must(caller, method, path, body)
 
 
-server = start(["desk", "ann", "bob", "cat"], ".")
-try:
+with Server(["desk", "ann", "bob", "cat"]):
     send_largest("desk", "PUT", "/installers/ann", {"certified": True})
     send_largest("ann", "POST", "/roofs", roof(SERIAL, "bob"))
 
@@ -75,5 +74,3 @@ try:
 
     assert Client().call("cat", "POST", claims, b" " * 1_000_000) == TOO_LARGE
     assert Client().call("eve", "POST", claims, b" " * 1_000_000) == (401, {"error": "unauthorized"})
-finally:
-    server.kill()

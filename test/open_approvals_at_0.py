@@ -10,7 +10,7 @@ import sys
 
 HERE = os.path.dirname(os.path.abspath(__file__))
 sys.path.insert(0, os.path.join(HERE, "lib"))
-from desk import Client, start
+from desk import Client, Server
 
 DECIDED = (409, {"error": "decided"})
 EXPIRED = (409, {"error": "expired"})
@@ -26,8 +26,7 @@ def decide_appeal(number, allowed):
 
 
 shutil.copytree(os.path.join(HERE, "data_with_approvals_at_0"), "data")
-server = start(["desk", "ann", "bob"], ".")
-try:
+with Server(["desk", "ann", "bob"]):
     client = Client()
     claims = client.must("desk", "GET", "/roofs/R-1")["claims"]
     assert all(claim["percent"] == claim["payout"] == 0 for claim in claims)
@@ -47,5 +46,3 @@ try:
 
     status, dismissed = decide_appeal(3, 350_000)
     assert status == 200 and dismissed["appeal"]["status"] == "dismissed"
-finally:
-    server.kill()

@@ -7,7 +7,7 @@ import os
 import sys
 
 sys.path.insert(0, os.path.join(os.path.dirname(os.path.abspath(__file__)), "lib"))
-from desk import Client, race_for_last_place, roof, send_all, start
+from desk import Client, Server, race_for_last_place, roof, send_all
 
 RACERS = [f"racer-{i}" for i in range(16)]
 OTHERS = [f"user-{i}" for i in range(997)]
@@ -83,11 +83,8 @@ def race_to_claim():
             assert len(Client().must(*transfer(owner, serial, buyer))["claims"]) == total
 
 
-server = start(["desk", "ann", "bob", "cat"] + RACERS + OTHERS, ".")
-try:
+with Server(["desk", "ann", "bob", "cat"] + RACERS + OTHERS):
     race_to_be_certified()
     race_to_register()
     race_to_give_bob_a_roof()
     race_to_claim()
-finally:
-    server.kill()

@@ -15,24 +15,41 @@ def token(name):
     return f"token-of-{name}-for-tests"
 
 
-def start(names, folder):
-    """Returns the server's process, once it's listening."""
-    settings = {
-        "PORT": str(PORT),
-        "DATA": os.path.join(folder, "data"),
-        "TOKENS": ",".join(f"{name}:{token(name)}" for name in names),
-    }
-    with open(os.path.join(folder, "server.log"), "ab") as log:
-        server = subprocess.Popen([os.environ["PROGRAM"]], env=settings, stdout=log, stderr=log)
-    deadline = time.monotonic() + 300
-    while server.poll() is None and time.monotonic() < deadline:
-        try:
-            Client().call("desk", "GET", "/pending")
-            return server
-        except ConnectionError:
-            time.sleep(0.05)
-    server.kill()
-    raise RuntimeError("the server didn't start")
+class Server:
+    """Runs the built server, with these people in TOKENS, and kills it when the `with` block ends."""
+
+    def __init__(self, names, folder="."):
+        self.log_path = os.path.join(folder, "server.log")
+        self.settings = {
+            "PORT": str(PORT),
+            "DATA": os.path.join(folder, "data"),
+            "TOKENS": ",".join(f"{name}:{token(name)}" for name in names),
+        }
+
+    def __enter__(self):
+        self.start()
+        return self
+
+    def __exit__(self, *_):
+        self.kill()
+
+    def start(self):
+        """Returns once it's listening."""
+        with open(self.log_path, "ab") as log:
+            self.process = subprocess.Popen([os.environ["PROGRAM"]], env=self.settings, stdout=log, stderr=log)
+        deadline = time.monotonic() + 300
+        while self.process.poll() is None and time.monotonic() < deadline:
+            try:
+                Client().call("desk", "GET", "/pending")
+                return
+            except ConnectionError:
+                time.sleep(0.05)
+        self.kill()
+        raise RuntimeError("the server didn't start")
+
+    def kill(self):
+        self.process.kill()
+        self.process.wait()
 
 
 class Client:

@@ -10,7 +10,7 @@ import sys
 
 HERE = os.path.dirname(os.path.abspath(__file__))
 sys.path.insert(0, os.path.join(HERE, "lib"))
-from desk import Client, start
+from desk import Client, Server
 
 NAMES = ["desk", "ann", "bob", "cat"]
 GROUNDS = {"grounds": "It was hail"}
@@ -21,8 +21,7 @@ def shown(serial):
 
 
 shutil.copytree(os.path.join(HERE, "data_before_appeals"), "data")
-server = start(NAMES, ".")
-try:
+with Server(NAMES) as server:
     client = Client()
     assert client.must("desk", "GET", "/appeals") == {"claims": []}
     for serial, paid, on_appeal in [("R-1", 1_600, 800), ("R-2", 1_000, 0)]:
@@ -54,8 +53,5 @@ try:
 
     roofs = [shown("R-1"), shown("R-2")]
     server.kill()
-    server.wait()
-    server = start(NAMES, ".")
+    server.start()
     assert [shown("R-1"), shown("R-2")] == roofs
-finally:
-    server.kill()
