@@ -16,7 +16,8 @@ from contextlib import contextmanager
 from multiprocessing import Pool
 
 sys.path.insert(0, os.path.join(os.path.dirname(os.path.abspath(__file__)), "..", "test", "lib"))
-from desk import LIMIT, Client, Server, race_for_last_place, roof
+from calls import appeal, certify, correct, decide, decide_appeal, file_claim, page, register, transfer
+from desk import LIMIT, Client, Server, race_for_last_place
 
 NAMES = ["desk"] + [f"user-{i}" for i in range(1_001)]
 WORKERS = 16
@@ -32,33 +33,32 @@ def holder_of(index):
     return f"user-{index // 10_000}"
 
 
-def register(indexes):
+def register_roofs(indexes):
     client = Client()
     for index in indexes:
-        client.must(holder_of(index), "POST", "/roofs", roof(serial_of(index), holder_of(index)))
+        client.must(register(holder_of(index), serial_of(index), holder_of(index)))
 
 
 def file_claims(indexes):
     """The holder files 100 claims and sells the roof, and the buyer files 100 more."""
     client = Client()
 
-    def file_100(owner, path):
+    def file_100(owner, serial):
         for i in range(100):
-            body = {"date": "2020-03-01", "cost": 1_000_000_000, "reference": f"{i:040}"}
-            client.must(owner, "POST", f"{path}/claims", body)
+            client.must(file_claim(owner, serial, 1_000_000_000, reference=f"{i:040}"))
 
     for index in indexes:
-        path, buyer = f"/roofs/{serial_of(index)}", f"user-{20 + index // 10_000}"
-        file_100(holder_of(index), path)
-        client.must(holder_of(index), "POST", f"{path}/transfers", {"to": buyer})
-        file_100(buyer, path)
+        serial, buyer = serial_of(index), f"user-{20 + index // 10_000}"
+        file_100(holder_of(index), serial)
+        client.must(transfer(holder_of(index), serial, buyer))
+        file_100(buyer, serial)
 
 
 def correct_and_put_back(indexes):
     client = Client()
     for index in indexes:
         for installed, percent in [("2019-03-01", 95), ("2020-02-29", 100)]:
-            shown = client.must("desk", "PUT", f"/roofs/{serial_of(index)}/installed", {"installed": installed})
+            shown = client.must(correct(serial_of(index), installed))
             assert [claim["percent"] for claim in shown["claims"]] == [percent] * 200
 
 
@@ -66,17 +66,15 @@ def deny_and_appeal(indexes):
     client = Client()
     for index in indexes:
         for number in range(1, 201):
-            path = f"/roofs/{serial_of(index)}/claims/{number}"
-            denied = client.must("desk", "POST", f"{path}/decision", {"approve": False, "reason": LONGEST_TEXT})
-            client.must(denied["claimant"], "POST", f"{path}/appeal", {"grounds": LONGEST_TEXT})
+            denied = client.must(decide(serial_of(index), number, False, reason=LONGEST_TEXT))
+            client.must(appeal(denied["claimant"], serial_of(index), number, LONGEST_TEXT))
 
 
 def grant_appeals(indexes):
     client = Client()
     for index in indexes:
         for number in range(1, 201):
-            path = f"/roofs/{serial_of(index)}/claims/{number}/appeal/decision"
-            client.must("desk", "POST", path, {"allowed": 1_000, "reason": LONGEST_TEXT})
+            client.must(decide_appeal(serial_of(index), number, 1_000, LONGEST_TEXT))
 
 
 def in_parallel(work, indexes):
@@ -98,21 +96,20 @@ def print_memory(server):
 
 def fill(full_roofs):
     for name in NAMES[1:-1]:
-        Client().must("desk", "PUT", f"/installers/{name}", {"certified": True})
-    assert Client().call("desk", "PUT", f"/installers/{NAMES[-1]}", {"certified": True}) == LIMIT
+        Client().must(certify(name))
+    assert Client().send(certify(NAMES[-1])) == LIMIT
 
     with timed("100,000 roofs"):
-        in_parallel(register, range(20_000))
-        assert Client().call("user-0", "POST", "/roofs", roof("late", "user-10")) == LIMIT
-        assert Client().call("user-10", "POST", "/roofs", roof("late", "user-0")) == LIMIT
-        transfers = f"/roofs/{serial_of(0)}/transfers"
-        assert Client().call("user-0", "POST", transfers, {"to": "user-1"}) == LIMIT
-        in_parallel(register, range(20_000, 99_999))
+        in_parallel(register_roofs, range(20_000))
+        assert Client().send(register("user-0", "late", "user-10")) == LIMIT
+        assert Client().send(register("user-10", "late", "user-0")) == LIMIT
+        assert Client().send(transfer("user-0", serial_of(0), "user-1")) == LIMIT
+        in_parallel(register_roofs, range(20_000, 99_999))
 
     # Each racer has room of their own, so only the cap on all roofs stops them.
     racers = NAMES[-17:-1]
-    race_for_last_place([(name, "POST", "/roofs", roof(name, name)) for name in racers])
-    assert Client().call("user-10", "POST", "/roofs", roof("late", "user-10")) == LIMIT
+    race_for_last_place([register(name, name, name) for name in racers])
+    assert Client().send(register("user-10", "late", "user-10")) == LIMIT
 
     with timed(f"{full_roofs * 200:,} claims"):
         in_parallel(file_claims, range(full_roofs))
@@ -122,17 +119,17 @@ def hear_appeals(indexes):
     with timed(f"{len(indexes) * 200:,} denials and appeals"):
         in_parallel(deny_and_appeal, indexes)
     with timed("the list of appeals"):
-        assert len(Client().must("desk", "GET", "/appeals")["claims"]) == min(100, len(indexes) * 200)
+        assert len(Client().must(page("appeals"))["claims"]) == min(100, len(indexes) * 200)
     with timed(f"{len(indexes) * 200:,} decisions on appeals"):
         in_parallel(grant_appeals, indexes)
-    assert Client().must("desk", "GET", "/appeals") == {"claims": []}
+    assert Client().must(page("appeals")) == {"claims": []}
 
 
 def main(full_roofs, folder):
     with Server(NAMES, folder) as server:
         fill(full_roofs)
         with timed("the pending list"):
-            pending = Client().must("desk", "GET", "/pending")
+            pending = Client().must(page("pending"))
         assert len(pending["claims"]) == 100
         with timed(f"{full_roofs * 2:,} corrections"):
             in_parallel(correct_and_put_back, range(full_roofs))
@@ -141,11 +138,10 @@ def main(full_roofs, folder):
         server.kill()
         with timed("a restart"):
             server.start()
-        assert Client().must("desk", "GET", "/pending") == pending
-        assert Client().call("user-10", "POST", "/roofs", roof("late", "user-10")) == LIMIT
+        assert Client().must(page("pending")) == pending
+        assert Client().send(register("user-10", "late", "user-10")) == LIMIT
         with timed("a decision"):
-            path = f"/roofs/{serial_of(0)}/claims/100/decision"
-            assert Client().must("desk", "POST", path, {"approve": True})["payout"] == 1_000_000_000
+            assert Client().must(decide(serial_of(0), 100, True))["payout"] == 1_000_000_000
         print_memory(server)
 
         hear_appeals(range(1, min(full_roofs, 101)))

@@ -7,7 +7,8 @@ import threading
 from concurrent.futures import ThreadPoolExecutor
 
 sys.path.insert(0, os.path.join(os.path.dirname(os.path.abspath(__file__)), "lib"))
-from desk import Client, Server, roof
+from calls import certify, decide, file_claim, page, register, show_roof
+from desk import DECIDED, Client, Server
 
 NAMES = ["desk", "ann", "bob"]
 SERIALS = [f"R-{i}" for i in range(5)]
@@ -22,12 +23,11 @@ def approve_all():
     client = Client()
     for number in range(1, 101):
         for serial in SERIALS:
-            path = f"/roofs/{serial}/claims/{number}/decision"
-            status, reply = client.call("desk", "POST", path, {"approve": True})
+            status, reply = client.send(decide(serial, number, True))
             if status == 200:
                 acknowledged.append(reply)
             else:
-                assert (status, reply) == (409, {"error": "decided"}), (status, reply)
+                assert (status, reply) == DECIDED, (status, reply)
             if len(acknowledged) >= 150:
                 enough_to_kill.set()
 
@@ -40,7 +40,7 @@ def approve_until_killed():
 
 
 def checked_roofs():
-    roofs = {serial: Client().must("bob", "GET", f"/roofs/{serial}") for serial in SERIALS}
+    roofs = {serial: Client().must(show_roof("bob", serial)) for serial in SERIALS}
     for shown in roofs.values():
         assert shown["paid"] == sum(claim["payout"] for claim in shown["claims"]), shown
     for claim in acknowledged:
@@ -51,11 +51,11 @@ def checked_roofs():
 
 with Server(NAMES) as server:
     client = Client()
-    client.must("desk", "PUT", "/installers/ann", {"certified": True})
+    client.must(certify("ann"))
     for serial in SERIALS:
-        client.must("ann", "POST", "/roofs", roof(serial, "bob", PRICE))
+        client.must(register("ann", serial, "bob", PRICE))
         for _ in range(100):
-            client.must("bob", "POST", f"/roofs/{serial}/claims", {"date": "2020-03-01", "cost": COST})
+            client.must(file_claim("bob", serial, COST))
 
     with ThreadPoolExecutor(8) as pool:
         desks = [pool.submit(approve_until_killed) for _ in range(8)]
@@ -70,6 +70,6 @@ with Server(NAMES) as server:
             desk.result()
 
     assert all(shown["paid"] == PRICE for shown in checked_roofs())
-    assert Client().must("desk", "GET", "/pending") == {"claims": []}
+    assert Client().must(page("pending")) == {"claims": []}
     server.process.terminate()
     assert server.process.wait(30) == 0

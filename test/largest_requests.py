@@ -5,7 +5,10 @@ import os
 import sys
 
 sys.path.insert(0, os.path.join(os.path.dirname(os.path.abspath(__file__)), "lib"))
-from desk import Client, Server, roof
+from calls import (
+    appeal, certify, correct, decide, decide_appeal, file_claim, page, register, show_claim, show_roof, transfer,
+)
+from desk import LIMIT, Client, Server
 
 MAX_BODY = 16_384
 SERIAL = "S" * 40
@@ -24,53 +27,57 @@ def spaced(fields):
     return json.dumps(fields).ljust(MAX_BODY).encode()
 
 
-def send_largest(caller, method, path, fields, fill=padded):
-    body = fill(fields)
-    assert Client().call(caller, method, path, body + b" ") == TOO_LARGE
-    assert Client().call(caller, method, path, iter([body, b" "])) == TOO_LARGE  # in chunks
-    return Client().must(caller, method, path, body)
+def claim_most(owner, **optional):
+    return file_claim(owner, SERIAL, 1_000_000_000, "2020-02-29", **optional)
+
+
+def send_with(call, body):
+    return Client().send(call._replace(body=body))
+
+
+def send_largest(call, fill=padded):
+    """A GET has no body of its own, so it's given a claim's."""
+    body = fill(call.body or claim_most("bob").body)
+    assert send_with(call, body + b" ") == TOO_LARGE
+    assert send_with(call, iter([body, b" "])) == TOO_LARGE  # in chunks
+    return Client().must(call._replace(body=body))
 
 
 with Server(["desk", "ann", "bob", "cat"]):
-    send_largest("desk", "PUT", "/installers/ann", {"certified": True})
-    send_largest("ann", "POST", "/roofs", roof(SERIAL, "bob"))
+    send_largest(certify("ann"))
+    send_largest(register("ann", SERIAL, "bob"))
 
-    claims = f"/roofs/{SERIAL}/claims"
-    dearest = {"date": "2020-02-29", "cost": 1_000_000_000}
-    repairs = [dearest | {"reference": f"{i:040}"} for i in range(100)]
-    filed = [send_largest("bob", "POST", claims, repair) for repair in repairs]
-    send_largest("bob", "POST", f"/roofs/{SERIAL}/transfers", {"to": "cat"})
-    filed += [send_largest("cat", "POST", claims, repair) for repair in repairs]
-    assert Client().call("cat", "POST", claims, dearest) == (409, {"error": "limit"})
-    assert send_largest("desk", "GET", "/pending", dearest) == {"claims": filed[:100]}
-    assert send_largest("desk", "GET", f"/pending/after/{SERIAL}/100", dearest) == {"claims": filed[100:]}
-    assert send_largest("ann", "GET", f"/roofs/{SERIAL}", dearest)["claims"] == filed
+    references = [f"{i:040}" for i in range(100)]
+    filed = [send_largest(claim_most("bob", reference=reference)) for reference in references]
+    send_largest(transfer("bob", SERIAL, "cat"))
+    filed += [send_largest(claim_most("cat", reference=reference)) for reference in references]
+    assert Client().send(claim_most("cat")) == LIMIT
+    assert send_largest(page("pending")) == {"claims": filed[:100]}
+    assert send_largest(page("pending", after=filed[99])) == {"claims": filed[100:]}
+    assert send_largest(show_roof("ann", SERIAL))["claims"] == filed
 
-    installed = f"/roofs/{SERIAL}/installed"
     rerated = [claim | {"percent": 95, "covered": 950_000_000} for claim in filed]
-    assert send_largest("desk", "PUT", installed, {"installed": "2019-02-28"})["claims"] == rerated
-    assert send_largest("desk", "PUT", installed, {"installed": "2020-02-29"})["claims"] == filed
+    assert send_largest(correct(SERIAL, "2019-02-28"))["claims"] == rerated
+    assert send_largest(correct(SERIAL, "2020-02-29"))["claims"] == filed
 
-    decision = f"{claims}/200/decision"
-    assert Client().call("desk", "POST", decision, padded({"approve": True})) == (400, {"error": "malformed"})
-    approved = send_largest("desk", "POST", decision, {"approve": True}, spaced)
+    approval = decide(SERIAL, 200, True)
+    assert send_with(approval, padded(approval.body)) == (400, {"error": "malformed"})
+    approved = send_largest(approval, spaced)
     assert approved["payout"] == 1_000_000_000
 
     # JSON writes each quote as two bytes, so this makes the longest replies.
     text = '"' * 300
     appealed = []
     for number, claim in enumerate(filed[:199], 1):
-        path = f"{claims}/{number}"
-        send_largest("desk", "POST", f"{path}/decision", {"approve": True, "allowed": 999_999_999, "reason": text}, spaced)
-        appealed.append(send_largest(claim["claimant"], "POST", f"{path}/appeal", {"grounds": text}))
-    assert send_largest("desk", "GET", "/appeals", dearest) == {"claims": appealed[:100]}
-    assert send_largest("desk", "GET", f"/appeals/after/{SERIAL}/99", dearest) == {"claims": appealed[99:]}
+        send_largest(decide(SERIAL, number, True, allowed=999_999_999, reason=text), spaced)
+        appealed.append(send_largest(appeal(claim["claimant"], SERIAL, number, text)))
+    assert send_largest(page("appeals")) == {"claims": appealed[:100]}
+    assert send_largest(page("appeals", after=appealed[98])) == {"claims": appealed[99:]}
 
-    in_full = {"allowed": 1_000_000_000, "reason": text}
-    ruled = [send_largest("desk", "POST", f"{claims}/{number}/appeal/decision", in_full) for number in range(1, 200)]
-    assert send_largest("bob", "GET", f"{claims}/100", dearest) == ruled[99]
-    assert send_largest("ann", "GET", f"/roofs/{SERIAL}", dearest)["claims"] == ruled + [approved]
-    assert send_largest("desk", "PUT", installed, {"installed": "2019-03-01"})["claims"] == ruled + [approved]
+    ruled = [send_largest(decide_appeal(SERIAL, number, 1_000_000_000, text)) for number in range(1, 200)]
+    assert send_largest(show_claim("bob", SERIAL, 100)) == ruled[99]
+    assert send_largest(show_roof("ann", SERIAL))["claims"] == ruled + [approved]
+    assert send_largest(correct(SERIAL, "2019-03-01"))["claims"] == ruled + [approved]
 
-    assert Client().call("cat", "POST", claims, b" " * 1_000_000) == TOO_LARGE
-    assert Client().call("eve", "POST", claims, b" " * 1_000_000) == (401, {"error": "unauthorized"})
+    assert send_with(claim_most("cat"), b" " * 1_000_000) == TOO_LARGE
+    assert send_with(claim_most("eve"), b" " * 1_000_000) == (401, {"error": "unauthorized"})

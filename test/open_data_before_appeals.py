@@ -10,20 +10,20 @@ import sys
 
 HERE = os.path.dirname(os.path.abspath(__file__))
 sys.path.insert(0, os.path.join(HERE, "lib"))
-from desk import Client, Server
+from calls import appeal, correct, decide, decide_appeal, page, show_roof
+from desk import DECIDED, Client, Server
 
 NAMES = ["desk", "ann", "bob", "cat"]
-GROUNDS = {"grounds": "It was hail"}
 
 
 def shown(serial):
-    return Client().must("desk", "GET", f"/roofs/{serial}")
+    return Client().must(show_roof("desk", serial))
 
 
 shutil.copytree(os.path.join(HERE, "data_before_appeals"), "data")
 with Server(NAMES) as server:
     client = Client()
-    assert client.must("desk", "GET", "/appeals") == {"claims": []}
+    assert client.must(page("appeals")) == {"claims": []}
     for serial, paid, on_appeal in [("R-1", 1_600, 800), ("R-2", 1_000, 0)]:
         decisions = [
             (claim["status"], claim["allowed"], claim["reason"], claim["payout"], claim["appeal"])
@@ -35,21 +35,18 @@ with Server(NAMES) as server:
             ("pending", None, None, 0, None),
         ], decisions
 
-        claims = f"/roofs/{serial}/claims"
-        assert client.call("bob", "POST", f"{claims}/1/appeal", GROUNDS) == (409, {"error": "in_full"})
-        appealed = client.must("bob", "POST", f"{claims}/2/appeal", GROUNDS)
-        assert client.must("desk", "GET", "/appeals") == {"claims": [appealed]}
-        client.must("desk", "POST", f"{claims}/2/appeal/decision", {"allowed": 1_001, "reason": "So it was"})
+        assert client.send(appeal("bob", serial, 1)) == (409, {"error": "in_full"})
+        appealed = client.must(appeal("bob", serial, 2))
+        assert client.must(page("appeals")) == {"claims": [appealed]}
+        client.must(decide_appeal(serial, 2, 1_001))
         assert shown(serial)["paid"] == paid + on_appeal
 
-    in_part = {"approve": True, "allowed": 500, "reason": "Gutters"}
-    assert client.must("desk", "POST", "/roofs/R-1/claims/3/decision", in_part)["payout"] == 400
+    assert client.must(decide("R-1", 3, True, allowed=500, reason="Gutters"))["payout"] == 400
 
     # Its claims are all dated 2025-02-28, so the second date would take the decided ones to 75%.
     was = shown("R-2")
-    moved = {"installed": "2021-02-28"}
-    assert client.must("desk", "PUT", "/roofs/R-2/installed", moved) == was | moved
-    assert client.call("desk", "PUT", "/roofs/R-2/installed", {"installed": "2020-02-28"}) == (409, {"error": "decided"})
+    assert client.must(correct("R-2", "2021-02-28")) == was | {"installed": "2021-02-28"}
+    assert client.send(correct("R-2", "2020-02-28")) == DECIDED
 
     roofs = [shown("R-1"), shown("R-2")]
     server.kill()

@@ -7,27 +7,16 @@ import os
 import sys
 
 sys.path.insert(0, os.path.join(os.path.dirname(os.path.abspath(__file__)), "lib"))
-from desk import Client, Server, race_for_last_place, roof, send_all
+from calls import Call, certify, file_claim, register, show_roof, transfer
+from desk import Client, Server, race_for_last_place, send_all
 
 RACERS = [f"racer-{i}" for i in range(16)]
 OTHERS = [f"user-{i}" for i in range(997)]
 
 
-def certify(name, certified=True):
-    return "desk", "PUT", f"/installers/{name}", {"certified": certified}
-
-
-def register(installer, serial, owner):
-    return installer, "POST", "/roofs", roof(serial, owner)
-
-
-def transfer(owner, serial, to):
-    return owner, "POST", f"/roofs/{serial}/transfers", {"to": to}
-
-
 def owner_of(serial):
     """Returns None if there's no such roof."""
-    status, shown = Client().call("desk", "GET", f"/roofs/{serial}")
+    status, shown = Client().send(show_roof("desk", serial))
     assert status in (200, 404), (status, shown)
     return shown.get("owner")
 
@@ -42,7 +31,7 @@ def race_to_be_certified():
         winner = race_for_last_place([certify(name) for name in RACERS])
 
         # An empty registration is `missing` for a certified installer, and otherwise `forbidden`.
-        assert [Client().call(name, "POST", "/roofs", {})[0] for name in RACERS] == only(winner, 400, 403)
+        assert [Client().send(Call(name, "POST", "/roofs", {}))[0] for name in RACERS] == only(winner, 400, 403)
         send_all([certify(RACERS[winner], False)])
 
 
@@ -69,7 +58,7 @@ def race_to_give_bob_a_roof():
 
         void = f"void-{turn}"
         for call in [register("cat", void, "cat"), transfer("cat", void, "ann"), transfer("ann", void, "bob")]:
-            Client().must(*call)
+            Client().must(call)
         send_all([transfer("bob", serials[winner], "cat")])
 
 
@@ -77,10 +66,10 @@ def race_to_claim():
     """Bob fills his 100 on a roof and sells it, and then the buyer fills hers."""
     for serial in ["R-0", "R-1", "R-2"]:
         for owner, buyer, total in [("bob", "cat", 100), ("cat", "ann", 200)]:
-            claim = (owner, "POST", f"/roofs/{serial}/claims", {"date": "2020-03-01", "cost": 1})
+            claim = file_claim(owner, serial, 1)
             send_all([claim] * 99)
             race_for_last_place([claim] * len(RACERS))
-            assert len(Client().must(*transfer(owner, serial, buyer))["claims"]) == total
+            assert len(Client().must(transfer(owner, serial, buyer))["claims"]) == total
 
 
 with Server(["desk", "ann", "bob", "cat"] + RACERS + OTHERS):

@@ -1,4 +1,4 @@
-"""Starts and calls the built server, for the scripts in test/ and slow/."""
+"""Runs the built server and sends it the calls of calls.py, for the scripts in test/ and slow/."""
 import http.client
 import json
 import os
@@ -7,7 +7,10 @@ import threading
 import time
 from concurrent.futures import ThreadPoolExecutor
 
+from calls import page
+
 PORT = int(os.environ["PORT"])
+DECIDED = (409, {"error": "decided"})
 LIMIT = (409, {"error": "limit"})
 
 
@@ -40,7 +43,7 @@ class Server:
         deadline = time.monotonic() + 300
         while self.process.poll() is None and time.monotonic() < deadline:
             try:
-                Client().call("desk", "GET", "/pending")
+                Client().send(page("pending"))
                 return
             except ConnectionError:
                 time.sleep(0.05)
@@ -53,34 +56,31 @@ class Server:
 
 
 class Client:
-    """One connection. A body is sent as JSON if it's a dict, and otherwise as it is."""
+    """One connection."""
 
     def __init__(self):
         self.connection = http.client.HTTPConnection("127.0.0.1", PORT, timeout=60)
 
-    def call(self, caller, method, path, body=None):
-        if isinstance(body, dict):
-            body = json.dumps(body).encode()
-        self.connection.request(method, path, body, {"authorization": f"Bearer {token(caller)}"})
+    def send(self, call):
+        """Returns the reply's status and its JSON."""
+        body = json.dumps(call.body).encode() if isinstance(call.body, dict) else call.body
+        self.connection.request(call.method, call.path, body, {"authorization": f"Bearer {token(call.caller)}"})
         reply = self.connection.getresponse()
         return reply.status, json.loads(reply.read())
 
-    def must(self, caller, method, path, body=None):
-        status, reply = self.call(caller, method, path, body)
-        assert status in (200, 201), (method, path, status, reply)
+    def must(self, call):
+        """Returns the JSON of a reply that has to be a success."""
+        status, reply = self.send(call)
+        assert status in (200, 201), (call.method, call.path, status, reply)
         return reply
 
 
-def roof(serial, owner, price=1_000_000_000):
-    return {"serial": serial, "owner": owner, "price": price, "installed": "2020-02-29"}
-
-
 def send_all(calls):
-    """Makes calls that have to succeed, over several connections. Each is `Client.must`'s arguments."""
+    """Makes calls that have to succeed, over several connections."""
     def send(share):
         client = Client()
         for call in share:
-            client.must(*call)
+            client.must(call)
 
     with ThreadPoolExecutor(8) as pool:
         list(pool.map(send, [calls[i::8] for i in range(8)]))
@@ -94,7 +94,7 @@ def race_for_last_place(calls):
         client = Client()
         client.connection.connect()
         all_connected.wait(60)
-        return client.call(*call)
+        return client.send(call)
 
     with ThreadPoolExecutor(len(calls)) as pool:
         replies = list(pool.map(race, calls))
