@@ -198,12 +198,21 @@ pub spec fn Roof.takes_decision(self, number: Int, approve: Bool, allowed: Cents
     and (not approve or @claims[number - 1].percent > 0)
 }
 
+pub spec fn Claim.is_same_but_for_decision(self, was: Claim) -> Bool {
+  self
+    == Claim { ..was, status: @status, disallowed: @disallowed, reason: @reason, payout: @payout }
+}
+
 // R6. A claim that's pending can be decided even after the roof is void.
 pub fn Roof.decide(edit self, number: Int, approve: Bool, allowed: Cents?, reason: Remark?) {
   require allowed is none or reason is not none
   claim succeeds == (old self).takes_decision(number, approve, allowed)
   claim @keeps_other_claims(old self, number)
   claim if succeeds { @claims[number - 1].reason == reason }
+  claim if succeeds {
+    @claims[number - 1].is_same_but_for_decision((old @claims)[number - 1])
+  }
+
   claim if succeeds and approve {
     decided = @claims[number - 1]
     decided.status == :approved
@@ -310,8 +319,6 @@ pub fn Roof.decide_appeal(edit self, number: Int, allowed: Int, reason: Remark) 
 // and `is_rate_fixed` for the rules in state_rules.stet.
 
 fn Claim.has_fixed_rate(self) -> Bool {
-  claim result == @is_approved_or_granted()
-
   // A claim that isn't approved was allowed 0, so a ruling that allows more than 0 is a grant.
   @status == :approved or (@appeal?.ruling?.allowed else 0) > 0
 }
@@ -364,8 +371,16 @@ pub fn Roof.correct(edit self, installed: Date) {
     fail Refusal.decided
   }
 
+  // So the claims that the loop skips are right as they are.
+  prove every i in 0..@claims.size {
+    not @claims[i].is_approved_or_granted() or @claims[i].is_rated_afresh(@claims[i], installed)
+  }
+
   @terms.installed = installed
-  for edit one in @claims {
+  for done, edit one in @claims {
+    invariant every i in 0..done { @claims[i].is_rated_afresh((old @claims)[i], installed) }
+    invariant every i in done..@claims.size { @claims[i] == (old @claims)[i] }
+
     if one.has_fixed_rate() { continue }
     one.percent = one.rate_from(installed)
     one.covered = coverage.share(one.cost, one.percent)

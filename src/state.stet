@@ -239,6 +239,19 @@ pub fn State.decide(
       and @has_claim(serial, number, result)
   }
 
+  // The proof of the rules on saved data goes by this account of what a decision changes.
+  claim if succeeds {
+    (old @roofs).row(serial) is some(was)
+      and @roofs.row(serial) is some(now)
+      and now.terms == was.terms
+      and now.owner == was.owner
+      and now.transfers == was.transfers
+      and result.is_same_but_for_decision(was.claims[number - 1])
+      and (not approve
+        or result.payout
+          == min(result.allowed() * result.percent / 100, was.terms.price - was.paid))
+  }
+
   var roof = @roof(serial)
   roof.decide(number, approve, allowed, reason)
   @roofs.put(serial, roof)
